@@ -31,7 +31,7 @@ pub fn Flood.new(take chambers: List<Chamber>, take walls: List<Wall>, spring: S
 pub spec fn Flood.total(self) -> Int { @chambers.sum(chamber => chamber.water) }
 
 // The height of the surface, or of the floor if the chamber is dry.
-pub fn Chamber.level(self) -> Int { @floor + @water / @area }
+pub fn Chamber.level(self) -> Size { @floor + @water / @area }
 
 // Whether the chamber's surface is as high as `height`.
 spec fn reaches(chamber: Chamber, height: Int) -> Bool {

@@ -1,0 +1,93 @@
+// A barrel, and how high it floats. A barrel never stores its height, which is worked out afresh
+// from its contents and its load.
+import ./flood { Height }
+
+// These are in hands.
+pub const barrel_height = 7
+pub const crouch_height = 3
+const keeper_dip = 2
+
+// This many units of water sink a barrel by one hand.
+pub const units_per_hand = 8
+
+// `draft` is how many hands of the barrel are under water before any is let in.
+pub table Cargo | draft: Int {
+  empty         | 1
+  cider         | 2
+  ale           | 3
+  wine          | 4
+}
+
+// Where a barrel lies: the stone below it and above it, and the water's level.
+pub data Berth { floor: Height, roof: Height, level: Size }
+
+// `rope` is the length of the rope that ties it to the floor.
+pub type Barrel {
+  pub readonly cargo: Cargo,
+  pub readonly rope: Height?,
+  pub readonly water: Size = 0,
+  pub readonly is_open: Bool = false,
+}
+  // A barrel only takes on water while its stopper is out, and never gets lighter.
+  claim every method {
+    @cargo == old @cargo and (@water == old @water or (@water > old @water and old @is_open))
+  }
+
+pub fn Barrel.new(cargo: Cargo, rope: Height? = none) -> Barrel { Barrel { cargo, rope } }
+
+pub fn Barrel.toggle_stopper(edit self) { @is_open = not @is_open }
+
+pub fn Barrel.cut_rope(edit self) { @rope = none }
+
+// Lets one unit in, if the stopper is out and the water outside is higher than the water inside.
+// Returns whether it did.
+pub fn Barrel.drink(edit self, berth: Berth) -> Bool {
+  claim @water == old @water + Int(result)
+
+  if not @is_open or berth.level <= berth.floor + @water / units_per_hand { return false }
+  @water += 1
+  true
+}
+
+// How many hands below the surface its base is, when it floats freely.
+pub fn Barrel.draft(self, is_ridden: Bool) -> Int {
+  @cargo.draft + @water / units_per_hand + if is_ridden { keeper_dip } else { 0 }
+}
+
+pub fn Barrel.is_too_heavy_to_float(self) -> Bool { @draft(is_ridden: false) >= barrel_height }
+
+// The height from a barrel's base that has to fit under a roof.
+pub fn headroom(is_ridden: Bool) -> Int {
+  barrel_height + if is_ridden { crouch_height } else { 0 }
+}
+
+// The height of its base. It floats at its draft, unless the floor, the roof or its rope stops it.
+pub fn Barrel.base(self, berth: Berth, is_ridden: Bool) -> Int {
+  claim result >= berth.floor
+  claim if berth.floor + headroom(is_ridden) <= berth.roof {
+    result + headroom(is_ridden) <= berth.roof
+  }
+
+  claim if @rope is some(length) { result <= berth.floor + length }
+
+  // With nothing in its way, it sits a hand lower for each 8 units in it, and 2 lower if ridden.
+  spec afloat = berth.level - @cargo.draft - @water / 8 - if is_ridden { 2 } else { 0 }
+  claim if @rope is none and berth.floor <= afloat <= berth.roof - headroom(is_ridden) {
+    result == afloat
+  }
+
+  var highest = min(berth.level - @draft(is_ridden), berth.roof - headroom(is_ridden))
+  if @rope is some(length) { highest = min(highest, berth.floor + length) }
+  max(highest, berth.floor)
+}
+
+pub fn Barrel.top(self, berth: Berth, is_ridden: Bool) -> Int {
+  @base(berth, is_ridden) + barrel_height
+}
+
+// Neither more water nor a rider ever makes a barrel float higher.
+pub proof fn weight_never_lifts(light: Barrel, heavy: Barrel, berth: Berth, is_ridden: Bool) {
+  require light.cargo == heavy.cargo and light.rope == heavy.rope and light.water <= heavy.water
+  claim heavy.base(berth, is_ridden) <= light.base(berth, is_ridden)
+  claim light.base(berth, true) <= light.base(berth, false)
+}
