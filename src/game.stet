@@ -1,0 +1,128 @@
+// One attempt at a crypt: where the keeper and the barrels are, and what time and his actions do to
+// them. It knows nothing of the screen or the clock.
+import ./barrel { Barrel, Berth }
+import ./crypt { Bay, Crypt }
+import ./flood { Flood, Height }
+
+pub const keeper_height = 6  // hands
+pub const full_breath = 60   // ticks
+
+// A barrel that has sunk lies in pieces on the floor, and is in nobody's way.
+pub type Place = bay(Size) | sunk(Size)
+pub type Ending = drowned | barred_in
+pub type Action = stopper | cut_rope
+
+// Why an action did nothing.
+pub type Refusal = over | no_barrel | no_rope
+
+// `places[i]` is where `barrels[i]` is. The keeper stands on the barrel in his bay, or on its floor
+// if there's none.
+pub type Game {
+  pub readonly bays: List<Bay>,
+  pub readonly mark: Height,
+  pub readonly landing: Height,
+  pub readonly flood: Flood,
+  pub readonly barrels: List<Barrel>,
+  pub readonly places: List<Place>,
+  pub readonly keeper: Size,
+  pub readonly breath: Size = full_breath,
+  pub readonly ticks: Size = 0,
+  pub readonly ending: Ending? = none,
+  starting_water: Int,
+} where places.size == barrels.size and keeper < bays.size
+  // Every unit of water is in a chamber or a barrel, wherever that barrel has got to.
+  claim @flood.total() + @barrels.sum(each => each.water)
+    == @starting_water + @ticks * @flood.spring
+
+  // No barrel ever gets lighter, and a plugged one gets no heavier.
+  claim every method {
+    @barrels.size == (old @barrels).size
+      and every i, was in old @barrels { could_become(was, @barrels[i]) }
+  }
+
+spec fn could_become(was: Barrel, now: Barrel) -> Bool {
+  now.cargo == was.cargo and (now.water == was.water or (was.is_open and now.water > was.water))
+}
+
+pub fn Game.new(crypt: Crypt) -> Game {
+  var barrels = List<Barrel>(), places = List<Place>()
+  for bay, stocked in crypt.stock() {
+    if stocked is some(barrel) {
+      barrels.push(barrel)
+      places.push(:bay(bay))
+    }
+  }
+
+  flood = crypt.flood()
+  starting_water = flood.chambers.sum(each => each.water) + barrels.sum(each => each.water)
+  Game {
+    bays: crypt.bays(),
+    mark: crypt.mark,
+    landing: crypt.landing,
+    flood,
+    barrels,
+    places,
+    keeper: crypt.start,
+    starting_water,
+  }
+}
+
+pub fn Game.berth(self, bay: Size) -> Berth {
+  stone = @bays[bay]
+  Berth { floor: stone.floor, roof: stone.roof, level: @flood.chambers[stone.chamber].level() }
+}
+
+// Returns the number of the barrel that's in a bay.
+pub fn Game.barrel_in(self, bay: Size) -> Size? { @places.find(:bay(bay)) }
+
+// The height of what there is to stand on in a bay.
+pub fn Game.top(self, bay: Size) -> Int {
+  number = @barrel_in(bay) else return @bays[bay].floor
+  @barrels[number].top(@berth(bay), is_ridden: bay == @keeper)
+}
+
+pub fn Game.feet(self) -> Int { @top(@keeper) }
+
+// He crouches under a low roof.
+pub fn Game.head(self) -> Int { min(@feet() + keeper_height, @bays[@keeper].roof) }
+
+pub fn Game.is_under_water(self) -> Bool { @berth(@keeper).level >= @head() }
+
+// The water's level at the foot of the stairs.
+pub fn Game.last_level(self) -> Int { @berth(@bays.size - 1).level }
+
+pub fn Game.tick(edit self) {
+  if @ending is not none { return }
+
+  @flood.tick()
+  @ticks += 1
+  @fill_open_barrels()
+  @breath = if @is_under_water() { @breath - 1 } else { min(@breath + 2, full_breath) }
+  if @breath == 0 { @ending = :drowned } else if @last_level() >= @mark { @ending = :barred_in }
+}
+
+fn Game.fill_open_barrels(edit self) {
+  for number in 0..@barrels.size {
+    :bay(bay) = @places[number] else continue
+    if @barrels[number].drink(@berth(bay)) {
+      @flood.draw_unit(@bays[bay].chamber)
+      if @barrels[number].is_too_heavy_to_float() { @places[number] = :sunk(bay) }
+    }
+  }
+}
+
+pub fn Game.act(edit self, action: Action) {
+  claim if fails { identical(self, old self) }
+
+  if @ending is not none { fail Refusal.over }
+  match action {
+    :stopper => @barrels[@barrel_underfoot()].toggle_stopper()
+    :cut_rope => {
+      number = @barrel_underfoot()
+      if @barrels[number].rope is none { fail Refusal.no_rope }
+      @barrels[number].cut_rope()
+    }
+  }
+}
+
+fn Game.barrel_underfoot(self) -> Size { @barrel_in(@keeper) else fail Refusal.no_barrel }

@@ -1,0 +1,68 @@
+import ./barrel { Cargo }
+import ./crypt { Doorway, Room }
+
+fn loose(cargo: Cargo) -> Barrel? { Barrel(cargo) }
+fn roped(cargo: Cargo, length: Height) -> Barrel? { Barrel(cargo, rope: length) }
+
+// One room of still water, 15 hands deep, with the keeper in its first bay.
+fn pool(take bays: List<Barrel?>) -> Crypt {
+  rooms: List<Room> = [Room { floor: 0, level: 15, bays }]
+  Crypt { rooms, doorways: [], spring: 0, mark: 25, landing: 28, start: 0 }
+}
+
+fn Game.wait(edit self, ticks: Int) {
+  for _ in 0..ticks { @tick() }
+}
+
+test "a barrel takes its water from the chamber, until it's plugged" {
+  var game = Game(pool([loose(:empty), none, none]))
+  game.act(:stopper)
+  game.wait(16)
+  game.act(:stopper)
+  game.wait(50)
+  expect game.barrels[0].water == 16 and game.flood.chambers[0].water == 450 - 16
+  expect game.last_level() == 14 and game.feet() == 16
+}
+
+test "a barrel that's left open sinks with its water, and the keeper drowns" {
+  var game = Game(pool([loose(:wine), none]))
+  game.act(:stopper)
+  game.wait(24)
+  expect game.places == [:sunk(0)] and game.feet() == 0 and game.is_under_water()
+  expect game.act(:stopper) fails :no_barrel
+
+  game.wait(full_breath)
+  expect game.ending == :drowned and game.barrels[0].water == 24
+  expect game.act(:stopper) fails :over
+}
+
+test "cutting a rope lifts the keeper, and he gets his breath back" {
+  var game = Game(pool([roped(:empty, 1)]))
+  game.wait(10)
+  expect game.feet() == 8 and game.breath == full_breath - 10
+
+  game.act(:cut_rope)
+  game.wait(5)
+  expect game.feet() == 19 and game.breath == full_breath
+  expect game.act(:cut_rope) fails :no_rope
+}
+
+test "the door is barred when the water gets to the mark, and then time stops" {
+  var game = Game(Crypt { ..pool([loose(:ale)]), spring: 1 })
+  game.wait(99)
+  expect game.ending is none
+
+  game.wait(50)
+  expect game.ending == :barred_in and game.ticks == 100
+}
+
+test "a doorway is a bay between two rooms" {
+  rooms: List<Room> = [
+    Room { floor: 2, level: 5, bays: [loose(:ale)] },
+    Room { floor: 1, level: 1, bays: [none, loose(:wine)] },
+  ]
+  game = Game(Crypt { ..pool([none]), rooms, doorways: [Doorway { sill: 9, arch: 22 }] })
+  expect game.places == [:bay(0), :bay(3)]
+  expect game.berth(1) == Berth { floor: 9, roof: 22, level: 5 }
+  expect game.berth(2) == Berth { floor: 1, roof: crypt.vault, level: 1 }
+}
