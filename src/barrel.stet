@@ -5,7 +5,7 @@ import ./flood { Height }
 // These are in hands.
 pub const barrel_height = 7
 pub const crouch_height = 3
-const keeper_dip = 2
+pub const keeper_dip = 2
 
 // This many units of water sink a barrel by one hand.
 pub const units_per_hand = 8

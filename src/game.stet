@@ -1,19 +1,28 @@
 // One attempt at a crypt: where the keeper and the barrels are, and what time and his actions do to
 // them. It knows nothing of the screen or the clock.
-import ./barrel { Barrel, Berth }
+import ./barrel { Barrel, Berth, crouch_height, keeper_dip }
 import ./crypt { Bay, Crypt }
 import ./flood { Flood, Height }
 
-pub const keeper_height = 6  // hands
-pub const full_breath = 60   // ticks
+// These are in hands.
+pub const keeper_height = 6
+pub const hop_height = 4
+const wading_depth = 3
+
+pub const full_breath = 60  // ticks
 
 // A barrel that has sunk lies in pieces on the floor, and is in nobody's way.
 pub type Place = bay(Size) | sunk(Size)
-pub type Ending = drowned | barred_in
-pub type Action = stopper | cut_rope
+pub type Ending = escaped | drowned | barred_in
+pub type Action = hop(Side) | stopper | cut_rope
 
-// Why an action did nothing.
-pub type Refusal = over | no_barrel | no_rope
+pub table Side | step: Int {
+  left         | -1
+  right        | 1
+}
+
+// Why an action did nothing. A number is how many hands it missed by.
+pub type Refusal = over | no_barrel | no_rope | no_footing | no_headroom | out_of_reach(Int)
 
 // `places[i]` is where `barrels[i]` is. The keeper stands on the barrel in his bay, or on its floor
 // if there's none.
@@ -116,6 +125,7 @@ pub fn Game.act(edit self, action: Action) {
 
   if @ending is not none { fail Refusal.over }
   match action {
+    :hop(side) => @hop(side)
     :stopper => @barrels[@barrel_underfoot()].toggle_stopper()
     :cut_rope => {
       number = @barrel_underfoot()
@@ -126,3 +136,37 @@ pub fn Game.act(edit self, action: Action) {
 }
 
 fn Game.barrel_underfoot(self) -> Size { @barrel_in(@keeper) else fail Refusal.no_barrel }
+
+// Hops to the next bay, or over it if there's nothing there to stand on.
+fn Game.hop(edit self, side: Side) {
+  claim if fails { identical(self, old self) }
+
+  var target = @keeper + side.step
+  if 0 <= target < @bays.size and not @has_footing(target) {
+    if @feet() + crouch_height > @bays[target].roof { fail Refusal.no_headroom }
+    @check_reach(@bays[target].floor)
+    target += side.step
+  }
+
+  if target == @bays.size {
+    @check_reach(@landing)
+    @ending = :escaped
+    return
+  }
+
+  if target < 0 or not @has_footing(target) { fail Refusal.no_footing }
+  if @top(target) - keeper_dip + crouch_height > @bays[target].roof { fail Refusal.no_headroom }
+  @check_reach(@top(target))
+  @keeper = target
+}
+
+// He'll dive for a barrel at any depth, but only step on a sill that he can wade.
+fn Game.has_footing(self, bay: Size) -> Bool {
+  @barrel_in(bay) is not none
+    or (@bays[bay].is_doorway and @berth(bay).level <= @bays[bay].floor + wading_depth)
+}
+
+fn Game.check_reach(self, height: Int) {
+  shortfall = height - @feet() - hop_height
+  if shortfall > 0 { fail Refusal.out_of_reach(shortfall) }
+}

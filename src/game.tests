@@ -10,6 +10,11 @@ fn pool(take bays: List<Barrel?>) -> Crypt {
   Crypt { rooms, doorways: [], spring: 0, mark: 25, landing: 28, start: 0 }
 }
 
+// Two such rooms, with a doorway between them.
+fn two_pools(take left: List<Barrel?>, doorway: Doorway, take right: List<Barrel?>) -> Crypt {
+  Crypt { ..pool([none]), rooms: pool(left).rooms + pool(right).rooms, doorways: [doorway] }
+}
+
 fn Game.wait(edit self, ticks: Int) {
   for _ in 0..ticks { @tick() }
 }
@@ -65,4 +70,45 @@ test "a doorway is a bay between two rooms" {
   expect game.places == [:bay(0), :bay(3)]
   expect game.berth(1) == Berth { floor: 9, roof: 22, level: 5 }
   expect game.berth(2) == Berth { floor: 1, roof: crypt.vault, level: 1 }
+}
+
+test "the barrel that he hops to dips, and the one that he leaves bobs back" {
+  var game = Game(pool([loose(:cider), loose(:empty)]))
+  expect (game.top(0), game.top(1)) == (18, 21)
+  game.act(:hop(:right))
+  expect (game.top(0), game.top(1)) == (20, 19)
+}
+
+test "he hops over one bay of open water, but not two, and not into the end wall" {
+  var game = Game(pool([loose(:ale), none, loose(:ale), none, none, loose(:ale)]))
+  expect game.act(:hop(:left)) fails :no_footing
+  game.act(:hop(:right))
+  expect game.keeper == 2
+  expect game.act(:hop(:right)) fails :no_footing
+}
+
+test "a light barrel is out of reach from a heavy one" {
+  var game = Game(pool([loose(:wine), loose(:empty)]))
+  expect game.act(:hop(:right)) fails :out_of_reach(1)
+}
+
+test "he can stand on a sill until the water is over his waist" {
+  for (sill, bay) in [(21, 0), (20, 1), (12, 1), (11, 2)] {
+    var game = Game(two_pools([loose(:wine)], Doorway { sill, arch: 35 }, [loose(:wine)]))
+    _ = game.act(:hop(:right)) catch _ {}
+    expect game.keeper == bay
+  }
+}
+
+test "he can't leap through an arch that's lower than he can crouch" {
+  var game = Game(two_pools([loose(:empty)], Doorway { sill: 2, arch: 21 }, [loose(:empty)]))
+  expect game.act(:hop(:right)) fails :no_headroom
+}
+
+test "he escapes once a barrel lifts him within reach of the stairs" {
+  var game = Game(Crypt { ..pool([loose(:empty)]), spring: 1 })
+  expect game.act(:hop(:right)) fails :out_of_reach(5)
+  game.wait(50)
+  game.act(:hop(:right))
+  expect game.ending == :escaped
 }
