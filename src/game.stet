@@ -1,6 +1,6 @@
 // One attempt at a crypt: where the keeper and the barrels are, and what time and his actions do to
 // them. It knows nothing of the screen or the clock.
-import ./barrel { Barrel, Berth, crouch_height, keeper_dip }
+import ./barrel { Barrel, Berth, crouch_height, headroom, keeper_dip }
 import ./crypt { Bay, Crypt }
 import ./flood { Flood, Height }
 
@@ -12,9 +12,9 @@ const wading_depth = 3
 pub const full_breath = 60  // ticks
 
 // A barrel that has sunk lies in pieces on the floor, and is in nobody's way.
-pub type Place = bay(Size) | sunk(Size)
+pub type Place = bay(Size) | sunk(Size) | out
 pub type Ending = escaped | drowned | barred_in
-pub type Action = hop(Side) | stopper | cut_rope
+pub type Action = hop(Side) | paddle(Side) | stopper | cut_rope
 
 pub table Side | step: Int {
   left         | -1
@@ -22,7 +22,17 @@ pub table Side | step: Int {
 }
 
 // Why an action did nothing. A number is how many hands it missed by.
-pub type Refusal = over | no_barrel | no_rope | no_footing | no_headroom | out_of_reach(Int)
+pub type Refusal =
+  | over
+  | no_barrel
+  | no_rope
+  | no_footing
+  | no_headroom
+  | out_of_reach(Int)
+  | stuck(barrel: Size, Snag)
+
+// What stops a barrel from moving on.
+pub type Snag = rope | end_wall | too_shallow(Int) | too_tall(Int) | below_landing(Int)
 
 // `places[i]` is where `barrels[i]` is. The keeper stands on the barrel in his bay, or on its floor
 // if there's none.
@@ -43,6 +53,11 @@ pub type Game {
   claim @flood.total() + @barrels.sum(each => each.water)
     == @starting_water + @ticks * @flood.spring
 
+  // No two barrels are in one bay.
+  claim every i, place in @places {
+    every j in 0..i { place is not :bay(_) or place != @places[j] }
+  }
+
   // No barrel ever gets lighter, and a plugged one gets no heavier.
   claim every method {
     @barrels.size == (old @barrels).size
@@ -56,6 +71,8 @@ spec fn could_become(was: Barrel, now: Barrel) -> Bool {
 pub fn Game.new(crypt: Crypt) -> Game {
   var barrels = List<Barrel>(), places = List<Place>()
   for bay, stocked in crypt.stock() {
+    invariant every place in places { place is :bay(earlier) and earlier < bay }
+
     if stocked is some(barrel) {
       barrels.push(barrel)
       places.push(:bay(bay))
@@ -100,6 +117,14 @@ pub fn Game.is_under_water(self) -> Bool { @berth(@keeper).level >= @head() }
 // The water's level at the foot of the stairs.
 pub fn Game.last_level(self) -> Int { @berth(@bays.size - 1).level }
 
+pub fn Game.barrels_out(self) -> Int { @places.count(place => place == :out) }
+
+pub fn Game.score(self) -> Int {
+  claim result == if @ending == :escaped { @places.count(place => place is :out) } else { 0 }
+
+  if @ending == :escaped { @barrels_out() } else { 0 }
+}
+
 pub fn Game.tick(edit self) {
   if @ending is not none { return }
 
@@ -126,6 +151,7 @@ pub fn Game.act(edit self, action: Action) {
   if @ending is not none { fail Refusal.over }
   match action {
     :hop(side) => @hop(side)
+    :paddle(side) => @paddle(side)
     :stopper => @barrels[@barrel_underfoot()].toggle_stopper()
     :cut_rope => {
       number = @barrel_underfoot()
@@ -169,4 +195,85 @@ fn Game.has_footing(self, bay: Size) -> Bool {
 fn Game.check_reach(self, height: Int) {
   shortfall = height - @feet() - hop_height
   if shortfall > 0 { fail Refusal.out_of_reach(shortfall) }
+}
+
+// Moves the keeper's barrel one bay, with the unbroken line of barrels ahead of it. Either they all
+// move or none does. One that's moved past the last bay is hauled up the stairs.
+fn Game.paddle(edit self, side: Side) {
+  claim if fails { identical(self, old self) }
+  claim every i, place in @places {
+    place == (old @places)[i] or (old self).has_a_clear_way(i, place)
+  }
+
+  _ = @barrel_underfoot()
+  front = @front_of_line(side)
+  (first, last) = (min(@keeper, front), max(@keeper, front))
+  for number, place in @places {
+    if place is :bay(bay) and first <= bay <= last and @snag(number, bay, side) is some(snag) {
+      fail Refusal.stuck(number, snag)
+    }
+  }
+
+  @places = @places.map(place => match place {
+    :bay(bay) if first <= bay <= last => @place_at(bay + side.step)
+    else => place
+  })
+
+  if @keeper + side.step == @bays.size { @ending = :escaped } else { @keeper += side.step }
+}
+
+// Returns the bay of the last barrel in the unbroken line that starts at the keeper.
+fn Game.front_of_line(self, side: Side) -> Size {
+  claim if side is :right { result >= @keeper } else { result <= @keeper }
+  claim every place in @places {
+    if place is :bay(bay) { bay != result + side.step }
+  }
+
+  var front = @keeper
+  while front + side.step >= 0 and @barrel_in(front + side.step) is not none { front += side.step }
+  front
+}
+
+fn Game.place_at(self, bay: Size) -> Place {
+  if bay == @bays.size { :out } else { :bay(bay) }
+}
+
+// Returns what would stop the barrel in `bay` from moving to the next bay, apart from other
+// barrels.
+fn Game.snag(self, number: Size, bay: Size, side: Side) -> Snag? {
+  barrel = @barrels[number]
+  berth = @berth(bay)
+  is_ridden = bay == @keeper
+  target = bay + side.step
+  if barrel.rope is not none { return :rope }
+  if target < 0 { return :end_wall }
+
+  // The keeper steps off his own barrel to haul it up.
+  if target == @bays.size {
+    shortfall = @landing - barrel.top(berth, is_ridden: false)
+    return if shortfall > 0 { :below_landing(shortfall) } else { none }
+  }
+
+  base = barrel.base(berth, is_ridden)
+  excess = base + headroom(is_ridden) - @bays[target].roof
+  lack = @bays[target].floor - min(base, berth.level - barrel.draft(is_ridden))
+  if lack > 0 { :too_shallow(lack) } else if excess > 0 { :too_tall(excess) } else { none }
+}
+
+// Whether a barrel, as it floats now, could get to `place` without passing through stone. A barrel
+// is 7 hands tall, or 10 with the keeper crouched on it.
+spec fn Game.has_a_clear_way(self, number: Int, place: Place) -> Bool {
+  require 0 <= number < @places.size
+
+  :bay(from) = @places[number] else return false
+  barrel = @barrels[number]
+  base = barrel.base(@berth(from), from == @keeper)
+  barrel.rope is none and match place {
+    :bay(to) => (to == from + 1 or to == from - 1)
+      and to < @bays.size
+      and base >= @bays[to].floor
+      and base + (if from == @keeper { 10 } else { 7 }) <= @bays[to].roof
+    :out => from == @bays.size - 1 and barrel.base(@berth(from), false) + 7 >= @landing
+    :sunk(_) => false
+  }
 }

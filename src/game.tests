@@ -112,3 +112,65 @@ test "he escapes once a barrel lifts him within reach of the stairs" {
   game.act(:hop(:right))
   expect game.ending == :escaped
 }
+
+test "paddling shoves the line of barrels ahead, and leaves the rest" {
+  bays: List<Barrel?> = [loose(:ale), loose(:ale), loose(:wine), none, none, loose(:ale)]
+  var game = Game(Crypt { ..pool(bays), start: 1 })
+  game.act(:paddle(:right))
+  expect game.places == [:bay(0), :bay(2), :bay(3), :bay(5)] and game.keeper == 2
+
+  game.act(:paddle(:left))
+  expect game.places == [:bay(0), :bay(1), :bay(3), :bay(5)]
+  expect game.act(:paddle(:left)) fails :stuck(0, :end_wall)
+}
+
+test "a roped barrel holds up the whole line" {
+  var game = Game(pool([loose(:ale), roped(:empty, 20), none]))
+  expect game.act(:paddle(:right)) fails :stuck(1, :rope)
+}
+
+test "a barrel needs enough water to carry it over a sill, and more if it's ridden" {
+  var game = Game(two_pools([loose(:ale), loose(:ale)], Doorway { sill: 12, arch: 35 }, [none]))
+  game.act(:paddle(:right))
+  expect game.act(:paddle(:right)) fails :stuck(0, :too_shallow(2))
+}
+
+test "a barrel that's too tall for an arch passes once it has taken on water" {
+  left: List<Barrel?> = [loose(:empty), none, none, none]
+  var game = Game(two_pools(left, Doorway { sill: 2, arch: 20 }, [none]))
+  for _ in 0..3 { game.act(:paddle(:right)) }
+  expect game.act(:paddle(:right)) fails :stuck(0, :too_tall(2))
+
+  game.act(:stopper)
+  game.wait(8)  // The barrel settles by one hand, and so does the water.
+  game.act(:stopper)
+  game.act(:paddle(:right))
+  expect game.keeper == 4 and game.head() == 20
+}
+
+test "a barrel that has sunk is in nobody's way" {
+  var game = Game(Crypt { ..pool([loose(:ale), loose(:wine), none]), start: 1 })
+  game.act(:stopper)
+  game.act(:hop(:left))
+  game.wait(24)
+  game.act(:paddle(:right))
+  expect game.places == [:bay(1), :sunk(1)]
+}
+
+test "barrels are hauled up when they're level with the landing, and the last takes the keeper" {
+  var game = Game(Crypt { ..pool([loose(:cider), loose(:empty)]), spring: 2, landing: 21 })
+  game.act(:paddle(:right))
+  expect game.barrels_out() == 1 and game.score() == 0
+  expect game.act(:paddle(:right)) fails :stuck(0, :below_landing(1))
+
+  game.wait(10)
+  game.act(:paddle(:right))
+  expect game.ending == :escaped and game.score() == 2
+}
+
+test "barrels score nothing without the keeper" {
+  var game = Game(Crypt { ..pool([loose(:cider), loose(:empty)]), spring: 2, landing: 21 })
+  game.act(:paddle(:right))
+  game.wait(100)
+  expect game.ending == :barred_in and game.barrels_out() == 1 and game.score() == 0
+}
