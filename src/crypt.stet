@@ -24,7 +24,7 @@ pub data Crypt {
   spring: Size,  // units in each tick
   mark: Height,
   landing: Height,  // the foot of the stairs
-  start: Size,  // the keeper's bay
+  start: Size,      // the keeper's bay
 } where rooms.size == doorways.size + 1
 
 // A doorway is a bay too, and has the water of the chamber on its left.
@@ -58,6 +58,7 @@ pub fn Crypt.flood(self) -> Flood {
     area = room.bays.size * units_per_bay
     Chamber { floor: room.floor, area, water: (room.level - room.floor) * area }
   })
+
   walls = @doorways.map(doorway => Wall { sill: doorway.sill, grate: doorway.grate })
   Flood(chambers, walls, @spring)
 }
