@@ -1,0 +1,81 @@
+// Where things are drawn. An action takes effect at once, and the picture catches up over a few
+// frames. Nothing here affects the game.
+import ./barrel { barrel_height }
+import ./game { Game }
+
+// These are in pixels, from the left edge of the first bay.
+pub const bay_width = 7
+const landing_width = 5
+const step_width = 2
+const step_count = 4
+pub const door_offset = landing_width + step_width * step_count
+
+// The bottom left corner of a figure.
+pub data Spot { x: Int, y: Int }
+
+pub type Motion {
+  pub readonly keeper: Spot,
+  pub readonly barrels: List<Spot>,
+  pub readonly frame: Size = 0,
+}
+
+pub fn Motion.new(game: Game) -> Motion {
+  barrels = List.filled_by(game.barrels.size, number => barrel_spot(game, number))
+  Motion { keeper: keeper_spot(game), barrels }
+}
+
+pub fn Motion.advance(edit self, game: Game) {
+  @frame += 1
+  for number in 0..@barrels.size {
+    @barrels[number] = approach(game, @barrels[number], barrel_spot(game, number))
+  }
+
+  @keeper = approach(game, @keeper, keeper_spot(game))
+}
+
+// How far above his spot the keeper is drawn, so that a hop is an arc and paddling isn't.
+pub fn Motion.leap(self, game: Game) -> Int {
+  if game.barrel_in(game.keeper) is some(number) and @barrels[number].x == @keeper.x { return 0 }
+  if game.ending is not none { return 0 }
+  min((@keeper.x - game.keeper * bay_width).abs(), 2)
+}
+
+pub fn stairs_x(game: Game) -> Int { game.bays.size * bay_width }
+
+// The height of the stairs at x, which is at or past `stairs_x`.
+pub fn stairs_height(game: Game, x: Int) -> Int {
+  game.landing
+    + ((x - stairs_x(game) - landing_width).floor_div(step_width) + 1).clamp(0, step_count)
+}
+
+pub fn door(game: Game) -> Spot {
+  Spot { x: stairs_x(game) + door_offset, y: game.landing + step_count }
+}
+
+fn keeper_spot(game: Game) -> Spot {
+  if game.ending == :escaped { return door(game) }
+  Spot { x: game.keeper * bay_width, y: game.feet() }
+}
+
+fn barrel_spot(game: Game, number: Size) -> Spot {
+  match game.places[number] {
+    :bay(bay) => Spot { x: bay * bay_width, y: game.top(bay) - barrel_height }
+    :sunk(bay) => Spot { x: bay * bay_width, y: game.bays[bay].floor }
+    :out => door(game)
+  }
+}
+
+// Whatever is leaving goes to the landing first, and then up the stairs.
+fn approach(game: Game, from: Spot, to: Spot) -> Spot {
+  if from == to { return to }
+  foot = Spot { x: stairs_x(game), y: game.landing }
+  if from.x >= foot.x {
+    return Spot { x: from.x + 1, y: stairs_height(game, from.x + 4) }
+  }
+
+  goal = if to.x > foot.x { foot } else { to }
+  Spot { x: from.x + stride(goal.x - from.x), y: from.y + stride(goal.y - from.y) }
+}
+
+// Covers a third of a distance, and at least one pixel.
+fn stride(distance: Int) -> Int { distance.sign() * distance.abs().ceil_div(3) }
