@@ -12,16 +12,18 @@ const look_step = 2 * bay_width
 // The keeper is drawn left of center, since most of what matters is ahead of him.
 const lookahead = 2 * bay_width
 
-pub type Mode = paused | playing | hurrying
+pub type Mode = menu | paused | playing | hurrying
 pub type StageNumber = Int where 0 <= it < stages.size
 
-// `focus` is the column of pixels that the screen is centered on.
+// `focus` is the column of pixels that the screen is centered on. `best` has the best score
+// in each crypt that the keeper has got out of.
 pub type App {
   pub readonly number: StageNumber,
   pub readonly game: Game,
   pub readonly motion: Motion,
   pub readonly focus: Int,
-  pub readonly mode: Mode = :paused,
+  pub readonly best: List<Int?>,
+  pub readonly mode: Mode = :menu,
   pub readonly refusal: Refusal? = none,
   refused_at: Size = 0,
 }
@@ -29,16 +31,38 @@ pub type App {
 pub fn App.new(number: StageNumber = 0) -> App {
   game = Game(stages[number].crypt)
   motion = Motion(game)
-  App { number, focus: motion.keeper.x + lookahead, game, motion }
+  App {
+    number,
+    focus: motion.keeper.x + lookahead,
+    game,
+    motion,
+    best: List.filled(stages.size, none),
+  }
 }
 
 pub fn App.stage(self) -> read Stage { stages[@number] }
 
-pub fn App.restart(edit self) { self = App(@number) }
+pub fn App.total_score(self) -> Int { @best.sum(score => score else 0) }
+
+fn App.enter(edit self, number: StageNumber, mode: Mode) {
+  self = App { ..App(number), best: @best, mode }
+}
+
+pub fn App.restart(edit self) { @enter(@number, :paused) }
+
+// An attempt that's under way is kept until another crypt is selected.
+pub fn App.open_menu(edit self) {
+  if @game.ending is none { @mode = :menu } else { @enter(@number, :menu) }
+}
+
+pub fn App.close_menu(edit self) { @mode = :paused }
+
+pub fn App.select(edit self, step: Int) { @enter((@number + step).floor_mod(stages.size), :menu) }
 
 // After an attempt, goes on to the next crypt if he got out, or else tries this one again.
 pub fn App.carry_on(edit self) {
-  self = App(if @game.ending == :escaped { (@number + 1) % stages.size } else { @number })
+  if @game.ending != :escaped { return @restart() }
+  if StageNumber.of(@number + 1) is some(next) { @enter(next, :paused) } else { @open_menu() }
 }
 
 pub fn App.toggle_pause(edit self) {
@@ -61,10 +85,12 @@ pub fn App.act(edit self, action: Action) {
     @refusal = refusal
     @refused_at = @motion.frame
   }
+
+  if @game.ending == :escaped { @best[@number] = max(@game.score(), @best[@number] else 0) }
 }
 
 pub fn App.next_frame(edit self) {
-  if @mode == :paused { return }
+  if @mode is :menu | :paused { return }
 
   ticks = if @mode == :hurrying { 2 } else { @motion.frame % 2 }
   for _ in 0..ticks { @game.tick() }

@@ -3,12 +3,17 @@ import extra/term_ui as ui
 import extra/tui { Key, Style }
 import ./app { App, frame_time }
 import ./barrel { barrel_height }
+import ./crypts { stages }
 import ./game { Action, Ending, Game, Refusal, Snag, full_breath }
 import ./scene
 
 const title_style = Style { color: :yellow, bold: true }
 const alarm_style = Style { color: :red, bold: true }
 const help_style = Style { dim: true }
+
+const premise = "The water is rising, and the cellar keeper can't swim. Get him to the stairs with "
+  + "as many barrels as you can. A barrel that takes on water can duck under an arch, but it will "
+  + "never float as high again."
 
 const action_keys: List<(Key, Action)> = [
   (:left, :hop(:left)),
@@ -28,6 +33,8 @@ pub fn show(edit app: App, has_colors: Bool) {
       .show(edit frame, has_colors)
   })
 
+  if app.mode == :menu { return menu(edit app) }
+
   if app.game.ending is some(ending) {
     after_attempt(edit app, ending)
   } else if app.mode == :paused {
@@ -37,7 +44,7 @@ pub fn show(edit app: App, has_colors: Bool) {
   }
 
   if is_typed('r') { app.restart() }
-  if is_typed('q') { ui.quit() }
+  if is_typed('q') or ui.is_pressed(:escape) { app.open_menu() }
   if ui.every("frame", frame_time) { app.next_frame() }
 }
 
@@ -54,14 +61,40 @@ fn header(app: App) {
       "Red mark: {hands(hands_left)} to go",
       style: if hands_left <= 2 { alarm_style } else { Style {} },
     )
-    ui.label("Barrels out: {app.game.barrels_out()} of {app.stage().par}")
+    ui.label("Barrels out: {app.game.barrels_out()} (par {app.stage().par})")
+  })
+}
+
+fn menu(edit app: App) {
+  ui.column(height: :fixed(3), () => {})  // This keeps the picture where it is during play.
+  ui.dialog("menu", "Barrels in the Crypt", width: :fixed(62), gap: 1, () => {
+    ui.text(premise)
+    ui.column(() => {
+      for number, stage in stages {
+        result = if app.best[number] is some(score) { "{score} of {stage.par}" } else { "-" }
+        line = " {number + 1}. {stage.name.pad_end(20)} {result.pad_start(7)} "
+        ui.label(line, style: Style { reverse: number == app.number }, align: :center)
+      }
+    })
+
+    ui.label(
+      "Barrels brought out: {app.total_score()} of {stages.sum(stage => stage.par)}",
+      style: title_style,
+      align: :center,
+    )
+    ui.label("↑↓ choose  Enter play  Q quit", style: help_style, align: :center)
+
+    if ui.is_pressed(:up) { app.select(-1) }
+    if ui.is_pressed(:down) { app.select(1) }
+    if ui.is_pressed(:enter) { app.close_menu() }
+    if is_typed('q') { ui.quit() }
   })
 }
 
 fn briefing(edit app: App) {
   ui.text(app.stage().briefing)
   verb = if app.game.ticks == 0 { "begin" } else { "resume" }
-  ui.label("Paused.  Enter {verb}  ←→ look around  R restart  Q quit", style: title_style)
+  ui.label("Paused.  Enter {verb}  ←→ look around  R restart  Q menu", style: title_style)
 
   if ui.is_pressed(:enter) or is_typed('p') { app.toggle_pause() }
   if ui.is_pressed(:left) { app.look(:left) }
@@ -79,7 +112,7 @@ fn play(edit app: App) {
   }
 
   ui.label(
-    "←→ hop  A D paddle  ↓ stopper  ↑ cut rope  F hurry  P pause  R restart  Q quit",
+    "←→ hop  A D paddle  ↓ stopper  ↑ cut rope  F hurry  P pause  R restart  Q menu",
     style: help_style,
   )
 
@@ -96,7 +129,7 @@ fn after_attempt(edit app: App, ending: Ending) {
   ui.label(ending_text(ending), style: if is_out { title_style } else { alarm_style })
   ui.label("Score: {app.game.score().with_noun("barrel", "barrels")}. Par is {app.stage().par}.")
   ui.label(
-    if is_out { "Enter go on  R restart  Q quit" } else { "Enter try again  Q quit" },
+    if is_out { "Enter go on  R restart  Q menu" } else { "Enter try again  Q menu" },
     style: help_style,
   )
 

@@ -7,8 +7,11 @@ const down = "\x1b[B"
 
 type Player { app: App, session: ui.Session }
 
+// Chooses a crypt from the menu.
 fn Player.new(number: app.StageNumber) -> Player {
-  Player { app: App(number), session: ui.Session((80, 24)) }
+  var player = Player { app: App(), session: ui.Session((80, 24)) }
+  _ = player.press(down.repeat(number) + "\r")
+  player
 }
 
 fn Player.screen(edit self) -> Text {
@@ -87,14 +90,55 @@ test "after drowning, Enter tries the same crypt again" {
   expect player.press("\r").contains("3. The Well") and player.app.game.ending is none
 }
 
+// Paddles to the right until the attempt is over.
+fn Player.paddle_out(edit self) {
+  while @app.game.ending is none {
+    _ = @press("ddf")
+    for _ in 0..20 { @app.next_frame() }
+  }
+}
+
 test "after an escape, Enter goes on to the next crypt" {
   var player = Player(0)
   _ = player.press("\r{right}{up}{left}")
-  while player.app.game.ending is none {
-    _ = player.press("ddf")
-    for _ in 0..20 { player.app.next_frame() }
-  }
-
+  player.paddle_out()
   expect player.screen().contains("Score: 3 barrels.")
   expect player.press("\r").contains("2. The Low Arch")
+}
+
+test "the menu keeps the best score in each crypt, and a worse attempt doesn't change it" {
+  var player = Player(0)
+  _ = player.press("\r{right}{up}")
+  player.paddle_out()
+  expect player.press("q").contains("Barrels brought out: 2 of 22")
+
+  _ = player.press("\r\r{right}{up}{left}")
+  player.paddle_out()
+  _ = player.press("r\r{right}{up}")
+  player.paddle_out()
+  expect player.app.game.score() == 2 and player.press("q").contains("3 of 3")
+  expect player.app.best == [3, none, none, none, none]
+}
+
+test "a stray Q stops the water and loses nothing, and a second one quits" {
+  var player = Player(0)
+  _ = player.press("\rdq")
+  player.wait(20)
+  expect player.app.game.ticks == 0 and not player.session.has_quit()
+  _ = player.press("\r\r")
+  expect player.app.game.keeper == 1 and player.app.mode == :playing
+  _ = player.press("qq")
+  expect player.session.has_quit()
+}
+
+test "any keys can be pressed, on a screen of any size" (columns: u8, rows: u8, choices: List<u8>) {
+  var player = Player(columns % stages.size)
+  player.session.resize((columns % 100, rows % 30))
+  for choice in choices.first_items(40) {
+    events = player.session.active_events()
+    player.session.send_event(events[choice % events.size])
+    _ = player.screen()
+    for _ in 0..choice / 4 { player.app.next_frame() }
+    expect player.app.total_score() <= 22
+  }
 }
