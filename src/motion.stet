@@ -16,6 +16,7 @@ pub data Spot { x: Int, y: Int }
 pub type Motion {
   pub readonly keeper: Spot,
   pub readonly barrels: List<Spot>,
+  pub readonly faces_left: Bool = false,
   pub readonly frame: Size = 0,
 }
 
@@ -30,7 +31,9 @@ pub fn Motion.advance(edit self, game: Game) {
     @barrels[number] = approach(game, @barrels[number], barrel_spot(game, number))
   }
 
-  @keeper = approach(game, @keeper, keeper_spot(game))
+  next = approach(game, @keeper, keeper_spot(game))
+  if next.x != @keeper.x { @faces_left = next.x < @keeper.x }
+  @keeper = next
 }
 
 // How far above his spot the keeper is drawn, so that a hop is an arc and paddling isn't.

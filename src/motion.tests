@@ -1,5 +1,5 @@
 import ./crypts { stages }
-import ./game { Action }
+import ./game { Action, Side }
 
 fn Motion.settle(edit self, game: Game) {
   for _ in 0..40 { @advance(game) }
@@ -34,4 +34,13 @@ test "a barrel that's brought out goes up the stairs with him, and they stop at 
 
   motion.settle(game)
   expect motion.keeper == door(game) and motion.barrels[1] == door(game)
+}
+
+test "he faces the way that he last went" {
+  var game = Game(stages[0].crypt), motion = Motion(game)
+  for side in [Side.right, :left] {
+    game.act(:paddle(side))
+    motion.settle(game)
+    expect motion.faces_left == (side == :left)
+  }
 }

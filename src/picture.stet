@@ -68,11 +68,19 @@ pub fn Picture.soak(edit self, x: Int, y: Int, color: Rgb) {
 
 // Draws rows of letters, given from the top, with their bottom left corner at (x, y). A letter with
 // no color is see-through.
-pub fn Picture.stamp(edit self, x: Int, y: Int, rows: [Str], color_of: fn(u8) -> Rgb?) {
+pub fn Picture.stamp(
+  edit self,
+  x: Int,
+  y: Int,
+  rows: [Str],
+  is_mirrored: Bool = false,
+  color_of: fn(u8) -> Rgb?,
+) {
   for row, letters in rows {
     for column, letter in letters.bytes {
+      across = if is_mirrored { letters.size - 1 - column } else { column }
       if color_of(letter) is some(color) {
-        @put(x + column, y + rows.size - 1 - row, color, :thing)
+        @put(x + across, y + rows.size - 1 - row, color, :thing)
       }
     }
   }

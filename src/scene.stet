@@ -10,6 +10,7 @@ const gutter_x = -3
 const spring_height = 31
 const door_width = 6
 const door_height = 8
+const niche_width = 13
 
 const earth = rgb(0x17130f)
 const deep_water = rgb(0x0f3a6b)
@@ -20,6 +21,8 @@ const mark_red = rgb(0xe03428)
 const hemp = rgb(0xe0cc90)
 
 const barrel_sprite = [".lwwd.", "hhhhhh", "lwwwwd", "lwwwwd", "lwwwwd", "hhhhhh", ".lwwd."]
+const rim_sprite = [".xxxx.", "x....x", "x....x", "x....x", "x....x", "x....x", ".xxxx."]
+const skull_sprite = [".xxx.", "xxxxx", "x.x.x", "xx.xx", ".xxx."]
 const wreck_sprite = ["d..h..", "wh.wdw"]
 
 // The keeper facing right, by how many hands he has room for.
@@ -104,16 +107,22 @@ fn backdrop(game: Game, keeper: Spot, x: Int, y: Int) -> Pixel {
 
 // Blocks in staggered courses, each of its own shade.
 fn masonry(x: Int, y: Int) -> Rgb {
-  course = y / 2
-  block = (x + 2 * course).floor_div(4)
-  rgb(0x54504c).mixed(rgb(0x7c766c), (block * 37 + course * 59).floor_mod(101))
+  course = y / 3
+  along = x + 3 * course
+  if y % 3 == 0 or along.floor_mod(6) == 0 { return rgb(0x4c4844) }
+  shade = (along.floor_div(6) * 37 + course * course * 59).floor_mod(101)
+  rgb(0x5c5852).mixed(rgb(0x7c766c), shade)
 }
 
-// A row of tall niches, with round heads.
+// A row of tall niches with round heads, and a skull in every third.
 fn far_wall(x: Int, y: Int) -> Rgb {
-  across = 2 * x.floor_mod(2 * bay_width) - 13
-  rise = 2 * max(y - 30, 0)
-  if y >= 12 and across * across + rise * rise < 100 { rgb(0x0e0e12) } else { rgb(0x1c1c22) }
+  (niche, across) = (x.floor_div(niche_width), x.floor_mod(niche_width))
+  if niche.floor_mod(3) == 1 and 4 <= across < 9 and 26 <= y < 31 {
+    if skull_sprite[30 - y][across - 4] == 'x' { return rgb(0x3c3a38) }
+  }
+
+  (out, up) = (across - 6, max(y - 30, 0))
+  if y >= 12 and out * out + up * up < 22 { rgb(0x0e0e12) } else { rgb(0x1c1c22) }
 }
 
 fn paint_mark(edit picture: Picture, game: Game) {
@@ -162,11 +171,22 @@ fn barrel_color(barrel: Barrel, letter: u8) -> Rgb? {
   }
 }
 
+// Puts a red rim around a barrel, to show that it's the one that's stuck.
+pub fn point_out(edit picture: Picture, spot: Spot) {
+  picture.stamp(spot.x, spot.y, rim_sprite, letter => if letter == 'x' { mark_red } else { none })
+}
+
 fn paint_keeper(edit picture: Picture, game: Game, motion: Motion) {
   spot = motion.keeper
   height = if game.ending == :escaped { 6 } else { game.head() - game.feet() }
   leap = min(motion.leap(game), game.bays[game.keeper].roof - game.head())
-  picture.stamp(spot.x, spot.y + leap, keeper_sprite(height), keeper_color)
+  picture.stamp(
+    spot.x,
+    spot.y + leap,
+    keeper_sprite(height),
+    is_mirrored: motion.faces_left,
+    keeper_color,
+  )
 }
 
 fn paint_water(edit picture: Picture, game: Game, frame: Size) {

@@ -29,8 +29,12 @@ const action_keys: List<(Key, Action)> = [
 pub fn show(edit app: App, has_colors: Bool) {
   header(app)
   ui.canvas((edit frame) => {
-    scene.paint(app.game, app.motion, app.focus, frame.columns, frame.rows * 2)
-      .show(edit frame, has_colors)
+    var picture = scene.paint(app.game, app.motion, app.focus, frame.columns, frame.rows * 2)
+    if app.refusal is some(:stuck(number, _)) and app.motion.frame / 5 % 2 == 0 {
+      scene.point_out(edit picture, app.motion.barrels[number])
+    }
+
+    picture.show(edit frame, has_colors)
   })
 
   if app.mode == :menu { return menu(edit app) }
