@@ -61,7 +61,7 @@ pub fn Picture.soak(edit self, x: Int, y: Int, color: Rgb) {
   edit pixel = @pixels[i]
   match pixel.matter {
     :air => pixel = Pixel { color: pixel.color.mixed(color, 75), matter: :water }
-    :thing => pixel.color = pixel.color.mixed(color, 40)
+    :thing => pixel.color = pixel.color.mixed(color, 30)
     :water | :stone => {}
   }
 }

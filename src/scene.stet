@@ -17,7 +17,7 @@ const deep_water = rgb(0x0f3a6b)
 const shallow_water = rgb(0x2a7cb8)
 const foam = rgb(0xa8dcf0)
 const lamplight = rgb(0xffc860)
-const mark_red = rgb(0xe03428)
+const mark_red = rgb(0xe01c1c)
 const hemp = rgb(0xe0cc90)
 
 const barrel_sprite = [".lwwd.", "hhhhhh", "lwwwwd", "lwwwwd", "lwwwwd", "hhhhhh", ".lwwd."]
@@ -34,7 +34,7 @@ table keeper_sprite(height: Int) -> List<Str> {
 }
 
 table keeper_color(letter: u8) -> Rgb? {
-  'c'  => rgb(0xd8382c)
+  'c'  => rgb(0xd82020)
   'f'  => rgb(0xf4c49c)
   's'  => rgb(0xf0ece0)
   'a'  => rgb(0x48a058)
@@ -89,7 +89,7 @@ fn backdrop(game: Game, keeper: Spot, x: Int, y: Int) -> Pixel {
 
   // The lantern lights what's near the keeper.
   (across, up) = (x - keeper.x - 3, y - keeper.y - 3)
-  glow = max(18 - (across * across + up * up).isqrt(), 0)
+  glow = if game.ending == :drowned { 0 } else { max(18 - (across * across + up * up).isqrt(), 0) }
   if not is_open(game, x, y) {
     is_edge = is_open(game, x, y + 1) or is_open(game, x, y - 1)
     stone = if is_edge { rgb(0xa8a294) } else { masonry(x, y) }

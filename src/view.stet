@@ -107,13 +107,17 @@ fn briefing(edit app: App) {
 
 fn play(edit app: App) {
   ui.label(underfoot(app.game))
-  if app.game.breath < full_breath {
-    ui.label("Breath {"o".repeat(app.game.breath.ceil_div(3))}", style: alarm_style)
-  } else if app.refusal is some(refusal) {
-    ui.label(explanation(app.game, refusal), style: title_style)
-  } else {
-    ui.label(if app.mode == :hurrying { "Time hurries by…" } else { " " })
-  }
+  ui.row(height: :fixed(1), gap: 1, () => {
+    if app.game.breath < full_breath {
+      ui.label("Breath {"o".repeat(app.game.breath.ceil_div(6))}", style: alarm_style)
+    }
+
+    if app.refusal is some(refusal) {
+      ui.label(explanation(app.game, refusal), style: title_style)
+    } else if app.mode == :hurrying {
+      ui.label("Time hurries by…")
+    }
+  })
 
   ui.label(
     "←→ hop  A D paddle  ↓ stopper  ↑ cut rope  F hurry  P pause  R restart  Q menu",

@@ -85,6 +85,7 @@ test "after drowning, Enter tries the same crypt again" {
   _ = player.press("\r{down}")
   player.wait(100)
   expect player.screen().contains("Breath ooo")
+  expect player.press("d").contains("o You're not on a barrel.")
   player.wait(120)
   expect player.screen().contains("Your breath gives out")
   expect player.press("\r").contains("3. The Well") and player.app.game.ending is none
