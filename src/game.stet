@@ -64,6 +64,13 @@ pub type Game {
       and every i, was in old @barrels { could_become(was, @barrels[i]) }
   }
 
+  // A barrel stays where it is, sinks there, or takes one step that the stone allows.
+  claim every method {
+    every i, was in old @places {
+      @places[i] == was or (old self).has_a_clear_way(i, @places[i])
+    }
+  }
+
 spec fn could_become(was: Barrel, now: Barrel) -> Bool {
   now.cargo == was.cargo and (now.water == was.water or (was.is_open and now.water > was.water))
 }
@@ -136,6 +143,10 @@ pub fn Game.tick(edit self) {
 }
 
 fn Game.fill_open_barrels(edit self) {
+  claim every i, was in old @places {
+    @places[i] == was or (was is :bay(bay) and @places[i] == :sunk(bay))
+  }
+
   for number in 0..@barrels.size {
     :bay(bay) = @places[number] else continue
     if @barrels[number].drink(@berth(bay)) {
@@ -201,9 +212,6 @@ fn Game.check_reach(self, height: Int) {
 // move or none does. One that's moved past the last bay is hauled up the stairs.
 fn Game.paddle(edit self, side: Side) {
   claim if fails { identical(self, old self) }
-  claim every i, place in @places {
-    place == (old @places)[i] or (old self).has_a_clear_way(i, place)
-  }
 
   _ = @barrel_underfoot()
   front = @front_of_line(side)
@@ -266,6 +274,8 @@ spec fn Game.has_a_clear_way(self, number: Int, place: Place) -> Bool {
   require 0 <= number < @places.size
 
   :bay(from) = @places[number] else return false
+  if place == :sunk(from) { return true }
+
   barrel = @barrels[number]
   base = barrel.base(@berth(from), from == @keeper)
   barrel.rope is none and match place {
