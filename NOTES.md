@@ -14,3 +14,14 @@
 5. Nothing passes through stone, and no barrel passes through another.
 6. My score is the barrels that I brought out, and nothing if I didn't get out myself.
 7. Every crypt can be escaped with its par of barrels, at a human pace.
+
+## Other rules
+- Barrels and the keeper push no water aside, and a doorway holds none of its own: it has the level of the chamber on its left.
+- Empty, cider, ale and wine barrels draw 1, 2, 3 and 4 hands. An open barrel takes one unit from its chamber in each tenth of a second, and 8 units sink it by a hand. Aground, it fills no higher than the water around it.
+- A barrel that comes to draw 7 hands breaks up on the floor. It keeps its water, is in nobody's way, and can't be brought out.
+- A rope or an arch holds a barrel below the height that it would float at, and the floor holds it above.
+- The keeper hops over one empty bay, but no more. He dives for a barrel at any depth, but only steps on a sill that's under 3 hands of water or less.
+- He drowns after six seconds with his head under, and gets his breath back twice as fast. A hurry stops when his head goes under.
+- A line of barrels moves as one, or not at all. Paddling his own barrel up the stairs takes the keeper out too, and hopping out leaves it behind.
+- An attempt is lost when the water in the last chamber gets to the red mark.
+- Any crypt can be chosen from the start. Best scores last until the program ends, and nothing is saved.
