@@ -18,7 +18,7 @@ It's made for 80 columns by 24 rows or more, with 256 colors or more. With fewer
 | R | Start this crypt again |
 | Q | Go to the menu, and from there quit |
 
-Heights are in hands, and a hand is one pixel, or half a row. A barrel is 7 hands tall, and dips 2 under the keeper, who needs 3 to crouch in and can hop up 4. It can be paddled up the stairs once its top is level with the lowest one.
+Heights are in hands, and a hand is one pixel, or half a row. A barrel is 7 hands tall, and dips 2 under the keeper, who needs 3 to crouch in and can hop up 4. It can be paddled up the stairs once its top, with nobody on it, would be level with the lowest one.
 
 ## What's proved
 - The water in the chambers and the barrels, including those that have sunk or gone out, is always exactly what was there at first plus what the spring has poured.
@@ -31,7 +31,7 @@ Heights are in hands, and a hand is one pixel, or half a row. A barrel is 7 hand
 
 ## What's only tested
 - That water does spill, that open barrels do fill, and that a move that fits is allowed.
-- Building a crypt from its plan, and finding each bay's water level, which the proofs about barrels rely on.
+- Building a crypt from its plan, finding each bay's water level and telling which barrel is ridden, which the proofs about barrels rely on.
 - Hopping, breath, and how an attempt ends.
 - That each crypt can be escaped with its par, at two keys a second.
 - The picture, the keys, the menu and its best scores.
