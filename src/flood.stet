@@ -21,6 +21,12 @@ pub type Flood {
   pub readonly walls: List<Wall>,
   pub readonly spring: Size,  // units in each tick
 } where chambers.size == walls.size + 1
+  // Nothing changes but the water.
+  claim every method {
+    @spring == old @spring and @walls == old @walls and every i, was in old @chambers {
+      @chambers[i].floor == was.floor and @chambers[i].area == was.area
+    }
+  }
 
 pub fn Flood.new(take chambers: List<Chamber>, take walls: List<Wall>, spring: Size) -> Flood {
   require chambers.size == walls.size + 1
@@ -31,7 +37,11 @@ pub fn Flood.new(take chambers: List<Chamber>, take walls: List<Wall>, spring: S
 pub spec fn Flood.total(self) -> Int { @chambers.sum(chamber => chamber.water) }
 
 // The height of the surface, or of the floor if the chamber is dry.
-pub fn Chamber.level(self) -> Size { @floor + @water / @area }
+pub fn Chamber.level(self) -> Size {
+  claim reaches(self, result) and not reaches(self, result + 1)
+
+  @floor + @water / @area
+}
 
 // Whether the chamber's surface is as high as `height`.
 spec fn reaches(chamber: Chamber, height: Int) -> Bool {
@@ -42,30 +52,48 @@ spec fn reaches_a_gap(chamber: Chamber, wall: Wall) -> Bool {
   reaches(chamber, wall.sill) or (wall.grate is some(grate) and reaches(chamber, grate))
 }
 
-// Chamber i gained water only if a neighbor's surface was up to a gap in the wall between them.
-spec fn is_fed_through_a_gap(before: [Chamber], after: [Chamber], walls: [Wall], i: Int) -> Bool {
-  require 0 < i < after.size and after.size == before.size == walls.size + 1
+// Chamber i gained water, beyond the spring's in the first, only if a neighbor's surface was up to
+// a gap in the wall between them.
+spec fn is_fed_through_a_gap(before: Flood, after: [Chamber], i: Int) -> Bool {
+  require 0 <= i < after.size and after.size == before.chambers.size
 
-  after[i].water <= before[i].water
-    or reaches_a_gap(after[i - 1], walls[i - 1])
-    or (i < walls.size and reaches_a_gap(before[i + 1], walls[i]))
+  after[i].water <= before.chambers[i].water + (if i == 0 { before.spring } else { 0 })
+    or (i > 0 and reaches_a_gap(after[i - 1], before.walls[i - 1]))
+    or (i < before.walls.size and reaches_a_gap(before.chambers[i + 1], before.walls[i]))
+}
+
+// All the water that's to the left of wall i.
+spec fn water_behind(chambers: [Chamber], i: Int) -> Int {
+  require -1 <= i < chambers.size
+
+  chambers[..i + 1].sum(chamber => chamber.water)
+}
+
+// Water got from one side of wall i to the other only if the chamber that it left by was up to a
+// gap in that wall. So none skips a wall on its way to a chamber further on.
+spec fn is_crossed_at_a_gap(before: Flood, after: [Chamber], i: Int) -> Bool {
+  require 0 <= i < before.walls.size and after.size == before.chambers.size
+
+  crossed = water_behind(before.chambers, i) + before.spring - water_behind(after, i)
+  (crossed <= 0 or reaches_a_gap(after[i], before.walls[i]))
+    and (crossed >= 0 or reaches_a_gap(before.chambers[i + 1], before.walls[i]))
 }
 
 // Pours in one tick's water, and lets it run through each wall in turn.
 pub fn Flood.tick(edit self) {
   claim @total() == (old self).total() + @spring
-  claim @spring == old @spring and @walls == old @walls
-
-  claim every i in 1..@chambers.size { is_fed_through_a_gap(old @chambers, @chambers, @walls, i) }
+  claim every i in 0..@chambers.size { is_fed_through_a_gap(old self, @chambers, i) }
+  claim every i in 0..@walls.size { is_crossed_at_a_gap(old self, @chambers, i) }
 
   @chambers[0].water += @spring
   for i in 0..@walls.size {
     invariant every later in i + 1..@chambers.size { @chambers[later] == (old @chambers)[later] }
-    invariant if i > 0 and @chambers[i].water > (old @chambers)[i].water {
-      reaches_a_gap(@chambers[i - 1], @walls[i - 1])
-    }
+    invariant @chambers[i].water <= (old @chambers)[i].water + (if i == 0 { @spring } else { 0 })
+      or (i > 0 and reaches_a_gap(@chambers[i - 1], @walls[i - 1]))
 
-    invariant every done in 1..i { is_fed_through_a_gap(old @chambers, @chambers, @walls, done) }
+    invariant water_behind(@chambers, i) == water_behind(old @chambers, i) + @spring
+    invariant every done in 0..i { is_fed_through_a_gap(old self, @chambers, done) }
+    invariant every done in 0..i { is_crossed_at_a_gap(old self, @chambers, done) }
 
     units = crossing(@chambers[i], @chambers[i + 1], @walls[i])
     @chambers[i].water -= units
@@ -77,8 +105,7 @@ pub fn Flood.tick(edit self) {
 pub fn Flood.draw_unit(edit self, chamber: Size) {
   require chamber < @chambers.size and @chambers[chamber].water > 0
   claim @total() == (old self).total() - 1
-  claim @spring == old @spring and @walls == old @walls
-  claim every i, each in @chambers { each.water <= (old @chambers)[i].water }
+  claim every i, each in @chambers { each.water == (old @chambers)[i].water - Int(i == chamber) }
 
   @chambers[chamber].water -= 1
 }

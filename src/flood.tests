@@ -37,3 +37,20 @@ test "joined chambers settle at one level, whatever their floors and sizes" {
 test "water doesn't climb to a floor that's above it" {
   expect waters_after(10, Flood([dry(0), dry(9)], [Wall { sill: 1 }], 5)) == [50, 0]
 }
+
+test "water runs back through a grate too, and stops at it" {
+  full = Chamber { floor: 0, area: 10, water: 70 }
+  flood = Flood([dry(0), full], [Wall { sill: 20, grate: 6 }], 0)
+  expect waters_after(4, flood) == [4, 66]
+  expect waters_after(100, flood) == [10, 60]
+}
+
+test "none gets back into the first chamber from below its sill" {
+  full = Chamber { floor: 0, area: 10, water: 50 }
+  expect waters_after(100, Flood([dry(0), full], [Wall { sill: 5 }], 0)) == [0, 50]
+}
+
+test "a sill passes no more than twelve units in a tick" {
+  full = Chamber { floor: 0, area: 10, water: 300 }
+  expect waters_after(2, Flood([full, dry(0)], [Wall { sill: 1, grate: 0 }], 0)) == [276, 24]
+}
