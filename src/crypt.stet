@@ -30,9 +30,38 @@ pub data Crypt {
 // A doorway is a bay too, and has the water of the chamber on its left.
 pub data Bay { floor: Height, roof: Height, chamber: Size, is_doorway: Bool = false }
 
+// Where a room begins: after the bays of the rooms before it, and a doorway for each.
+spec fn Crypt.first_bay(self, room: Int) -> Int {
+  require 0 <= room <= @rooms.size
+
+  @rooms[..room].sum(each => each.bays.size + 1)
+}
+
+// Whether a bay has the stone of the room or the doorway that the plan puts at `at`.
+spec fn Crypt.is_as_planned(self, at: Int, bay: Bay) -> Bool {
+  if bay.chamber >= @rooms.size { return false }
+
+  room = @rooms[bay.chamber]
+  along = at - @first_bay(bay.chamber)
+  if bay.is_doorway {
+    along == room.bays.size
+      and @doorways.get(bay.chamber) is some(doorway)
+      and bay.floor == doorway.sill
+      and bay.roof == doorway.arch
+  } else {
+    0 <= along < room.bays.size and bay.floor == room.floor and bay.roof == vault
+  }
+}
+
 pub fn Crypt.bays(self) -> List<Bay> {
+  claim result.size == @first_bay(@rooms.size) - 1
+  claim every at, bay in result { @is_as_planned(at, bay) }
+
   var bays = List<Bay>()
   for chamber, room in @rooms {
+    invariant bays.size == @first_bay(chamber) - Int(chamber == @rooms.size)
+    invariant every at, bay in bays { @is_as_planned(at, bay) }
+
     bays.grow_by(room.bays.size, Bay { floor: room.floor, roof: vault, chamber })
     if @doorways.get(chamber) is some(doorway) {
       bays.push(Bay { floor: doorway.sill, roof: doorway.arch, chamber, is_doorway: true })
@@ -42,10 +71,25 @@ pub fn Crypt.bays(self) -> List<Bay> {
   bays
 }
 
+// Whether `stocked` is what the plan puts at `at`. Nothing starts in a doorway.
+spec fn Crypt.is_stocked_as_planned(self, at: Int, stocked: Barrel?) -> Bool {
+  any chamber in 0..@rooms.size {
+    along = at - @first_bay(chamber)
+    (along == -1 and stocked is none)
+      or (0 <= along < @rooms[chamber].bays.size and stocked == @rooms[chamber].bays[along])
+  }
+}
+
 // What starts in each of `bays()`.
 pub fn Crypt.stock(self) -> List<Barrel?> {
+  claim result.size == @first_bay(@rooms.size) - 1
+  claim every at, stocked in result { @is_stocked_as_planned(at, stocked) }
+
   var stock = List<Barrel?>()
   for chamber, room in @rooms {
+    invariant stock.size == @first_bay(chamber) - Int(chamber > 0)
+    invariant every at, stocked in stock { @is_stocked_as_planned(at, stocked) }
+
     if chamber > 0 { stock.push(none) }
     stock.extend(room.bays)
   }
@@ -54,6 +98,21 @@ pub fn Crypt.stock(self) -> List<Barrel?> {
 }
 
 pub fn Crypt.flood(self) -> Flood {
+  claim result.spring == @spring and result.chambers.size == @rooms.size
+
+  // Each room is a chamber of its own width, filled exactly to its level.
+  claim every i, room in @rooms {
+    chamber = result.chambers[i]
+    chamber.floor == room.floor
+      and chamber.area == 10 * room.bays.size
+      and chamber.water == (room.level - room.floor) * chamber.area
+  }
+
+  // The water meets the sills and the grates that are in the plan, and no others.
+  claim every i, doorway in @doorways {
+    result.walls[i].sill == doorway.sill and result.walls[i].grate == doorway.grate
+  }
+
   chambers = @rooms.map(room => {
     area = room.bays.size * units_per_bay
     Chamber { floor: room.floor, area, water: (room.level - room.floor) * area }

@@ -94,3 +94,13 @@ test "every doorway has room for a barrel with the keeper on it" {
     }
   }
 }
+
+test "each grate lets water through before any goes over its sill" {
+  // The Narrow Door's water starts a hand above its grate, and the Ossuary's has to rise to it.
+  (number, wall, level) = each((3, 0, 6), (4, 2, 10))
+  crypt = stages[number].crypt
+  var flood = crypt.flood()
+  water = flood.chambers[wall + 1].water
+  while flood.chambers[wall + 1].water == water { flood.tick() }
+  expect flood.chambers[wall].level() == level and level < crypt.doorways[wall].sill
+}
