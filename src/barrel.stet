@@ -42,7 +42,8 @@ pub fn Barrel.cut_rope(edit self) { @rope = none }
 // Lets one unit in, if the stopper is out and the water outside is higher than the water inside.
 // Returns whether it did.
 pub fn Barrel.drink(edit self, berth: Berth) -> Bool {
-  claim @water == old @water + Int(result)
+  claim result == (old @is_open and berth.level - berth.floor > (old @water) / 8)
+  claim @water == old @water + Int(result) and @rope == old @rope and @is_open == old @is_open
 
   if not @is_open or berth.level <= berth.floor + @water / units_per_hand { return false }
   @water += 1
@@ -61,19 +62,38 @@ pub fn headroom(is_ridden: Bool) -> Int {
   barrel_height + if is_ridden { crouch_height } else { 0 }
 }
 
+// A barrel is 7 hands tall, or 10 with the keeper crouched on it.
+pub spec fn height_with(is_ridden: Bool) -> Int {
+  if is_ridden { 10 } else { 7 }
+}
+
+// With nothing in its way, it sits a hand lower for each 8 units in it, and 2 lower if ridden.
+pub spec fn Barrel.floating_base(self, level: Int, is_ridden: Bool) -> Int {
+  level - @hands_drawn() - if is_ridden { 2 } else { 0 }
+}
+
+pub spec fn Barrel.hands_drawn(self) -> Int {
+  @water / 8 + match @cargo {
+    :empty => 1
+    :cider => 2
+    :ale => 3
+    :wine => 4
+  }
+}
+
 // The height of its base. It floats at its draft, unless the floor, the roof or its rope stops it.
 pub fn Barrel.base(self, berth: Berth, is_ridden: Bool) -> Int {
   claim result >= berth.floor
-  claim if berth.floor + headroom(is_ridden) <= berth.roof {
-    result + headroom(is_ridden) <= berth.roof
-  }
-
+  claim result == berth.floor or result + height_with(is_ridden) <= berth.roof
   claim if @rope is some(length) { result <= berth.floor + length }
 
-  // With nothing in its way, it sits a hand lower for each 8 units in it, and 2 lower if ridden.
-  spec afloat = berth.level - @cargo.draft - @water / 8 - if is_ridden { 2 } else { 0 }
-  claim if @rope is none and berth.floor <= afloat <= berth.roof - headroom(is_ridden) {
-    result == afloat
+  // It's only above the height that it would float at if it's aground, and only below it if it's
+  // against the roof or its rope is taut.
+  spec afloat = @floating_base(berth.level, is_ridden)
+  claim if result > afloat { result == berth.floor }
+  claim if result < afloat {
+    result + height_with(is_ridden) >= berth.roof
+      or (@rope is some(length) and result == berth.floor + length)
   }
 
   var highest = min(berth.level - @draft(is_ridden), berth.roof - headroom(is_ridden))
@@ -82,6 +102,8 @@ pub fn Barrel.base(self, berth: Berth, is_ridden: Bool) -> Int {
 }
 
 pub fn Barrel.top(self, berth: Berth, is_ridden: Bool) -> Int {
+  claim result == @base(berth, is_ridden) + 7
+
   @base(berth, is_ridden) + barrel_height
 }
 

@@ -40,3 +40,10 @@ test "the floor holds a barrel up, and an arch holds it down" {
   expect Barrel(:ale).top(Berth { ..deep, roof: 15 }, false) == 15
   expect Barrel(:ale).top(Berth { ..deep, roof: 15 }, true) == 12
 }
+
+test "a slack rope changes nothing, and a taut one keeps the barrel from dipping" {
+  for (length, base, ridden_base) in [(25, 19, 17), (19, 19, 17), (18, 18, 17), (9, 9, 9)] {
+    barrel = Barrel(:empty, rope: Height(length))
+    expect (barrel.base(deep, false), barrel.base(deep, true)) == (base, ridden_base)
+  }
+}

@@ -101,6 +101,9 @@ pub fn Game.new(crypt: Crypt) -> Game {
 }
 
 pub fn Game.berth(self, bay: Size) -> Berth {
+  claim result.floor == @bays[bay].floor and result.roof == @bays[bay].roof
+  claim result.level == @flood.chambers[@bays[bay].chamber].level()
+
   stone = @bays[bay]
   Berth { floor: stone.floor, roof: stone.roof, level: @flood.chambers[stone.chamber].level() }
 }
@@ -110,6 +113,11 @@ pub fn Game.barrel_in(self, bay: Size) -> Size? { @places.find(:bay(bay)) }
 
 // The height of what there is to stand on in a bay.
 pub fn Game.top(self, bay: Size) -> Int {
+  claim if not @places.has(:bay(bay)) { result == @bays[bay].floor }
+  claim every i, place in @places {
+    if place == :bay(bay) { result == @barrels[i].base(@berth(bay), bay == @keeper) + 7 }
+  }
+
   number = @barrel_in(bay) else return @bays[bay].floor
   @barrels[number].top(@berth(bay), is_ridden: bay == @keeper)
 }
