@@ -11,7 +11,11 @@ const units_per_bay = 10
 
 // `level` is where the water starts, and `bays` has what starts in each bay.
 pub data Room { floor: Height, level: Height, bays: List<Barrel?> }
-  where floor <= level and not bays.is_empty()
+  where floor <= level and not bays.is_empty() and bays.all(can_be_stocked)
+
+fn can_be_stocked(stocked: Barrel?) -> Bool {
+  if stocked is some(barrel) { not barrel.is_too_heavy_to_float() } else { true }
+}
 
 // The way through a wall, above its sill and beneath its arch. A grate only lets water through.
 pub data Doorway { sill: Height, arch: Height, grate: Height? = none }

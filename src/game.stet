@@ -1,6 +1,8 @@
 // One attempt at a crypt: where the keeper and the barrels are, and what time and his actions do to
 // them. It knows nothing of the screen or the clock.
-import ./barrel { Barrel, Berth, crouch_height, headroom, keeper_dip }
+part rules
+
+import ./barrel { Barrel, Berth, crouch_height, headroom, height_with, keeper_dip }
 import ./crypt { Bay, Crypt }
 import ./flood { Flood, Height }
 
@@ -58,6 +60,14 @@ pub type Game {
     every j in 0..i { place is not :bay(_) or place != @places[j] }
   }
 
+  // A barrel has sunk exactly if it draws its whole height.
+  claim every i, place in @places { (place is :sunk(_)) == (@barrels[i].hands_drawn() >= 7) }
+
+  // The stone, the stairs and the mark never move.
+  claim every method {
+    @bays == old @bays and @mark == old @mark and @landing == old @landing
+  }
+
   // No barrel ever gets lighter, and a plugged one gets no heavier.
   claim every method {
     @barrels.size == (old @barrels).size
@@ -71,14 +81,21 @@ pub type Game {
     }
   }
 
-spec fn could_become(was: Barrel, now: Barrel) -> Bool {
-  now.cargo == was.cargo and (now.water == was.water or (was.is_open and now.water > was.water))
-}
+  // No barrel passes through another, so those that are in bays stay in the same order.
+  claim every method { keeps_order(old @places, @places) }
 
 pub fn Game.new(crypt: Crypt) -> Game {
+  claim result.bays == crypt.bays() and result.flood == crypt.flood()
+  claim result.mark == crypt.mark and result.landing == crypt.landing
+  claim result.keeper == crypt.start and result.ending is none and result.ticks == 0
+
+  // It has the crypt's barrels, each in its own bay, and no others.
+  claim is_stocked_from(crypt.stock(), result.barrels, result.places)
+
   var barrels = List<Barrel>(), places = List<Place>()
-  for bay, stocked in crypt.stock() {
-    invariant every place in places { place is :bay(earlier) and earlier < bay }
+  stock = crypt.stock()
+  for bay, stocked in stock {
+    invariant is_stocked_from(stock[..bay], barrels, places)
 
     if stocked is some(barrel) {
       barrels.push(barrel)
@@ -274,24 +291,4 @@ fn Game.snag(self, number: Size, bay: Size, side: Side) -> Snag? {
   excess = base + headroom(is_ridden) - @bays[target].roof
   lack = @bays[target].floor - min(base, berth.level - barrel.draft(is_ridden))
   if lack > 0 { :too_shallow(lack) } else if excess > 0 { :too_tall(excess) } else { none }
-}
-
-// Whether a barrel, as it floats now, could get to `place` without passing through stone. A barrel
-// is 7 hands tall, or 10 with the keeper crouched on it.
-spec fn Game.has_a_clear_way(self, number: Int, place: Place) -> Bool {
-  require 0 <= number < @places.size
-
-  :bay(from) = @places[number] else return false
-  if place == :sunk(from) { return true }
-
-  barrel = @barrels[number]
-  base = barrel.base(@berth(from), from == @keeper)
-  barrel.rope is none and match place {
-    :bay(to) => (to == from + 1 or to == from - 1)
-      and to < @bays.size
-      and base >= @bays[to].floor
-      and base + (if from == @keeper { 10 } else { 7 }) <= @bays[to].roof
-    :out => from == @bays.size - 1 and barrel.base(@berth(from), false) + 7 >= @landing
-    :sunk(_) => false
-  }
 }
