@@ -4,7 +4,7 @@ part rules
 
 import ./barrel { Barrel, Berth, crouch_height, headroom, height_with, keeper_dip }
 import ./crypt { Bay, Crypt }
-import ./flood { Flood, Height }
+import ./flood { Chamber, Flood, Height }
 
 // These are in hands.
 pub const keeper_height = 6
@@ -54,6 +54,17 @@ pub type Game {
   // Every unit of water is in a chamber or a barrel, wherever that barrel has got to.
   claim @flood.total() + @barrels.sum(each => each.water)
     == @starting_water + @ticks * @flood.spring
+
+  // Water moves only as a tick of the flood moves it, or into a barrel from the chamber around it.
+  claim every method {
+    flowed = if @ticks == old @ticks { old @flood } else { after_a_tick(old @flood) }
+    @flood.walls == flowed.walls and every i, chamber in flowed.chambers {
+      @flood.chambers[i] is Chamber { floor, area, water }
+        and floor == chamber.floor
+        and area == chamber.area
+        and water + drunk_from(i, old self, @barrels) == chamber.water
+    }
+  }
 
   // No two barrels are in one bay.
   claim every i, place in @places {
@@ -173,6 +184,10 @@ fn Game.fill_open_barrels(edit self) {
   }
 
   for number in 0..@barrels.size {
+    invariant every i, was in old @flood.chambers {
+      @flood.chambers[i].water + drunk_from(i, old self, @barrels) == was.water
+    }
+
     :bay(bay) = @places[number] else continue
     if @barrels[number].drink(@berth(bay)) {
       @flood.draw_unit(@bays[bay].chamber)

@@ -174,3 +174,12 @@ test "barrels score nothing without the keeper" {
   game.wait(100)
   expect game.ending == :barred_in and game.barrels_out() == 1 and game.score() == 0
 }
+
+test "a barrel takes its water from its own side of a wall" {
+  crypt = two_pools([loose(:ale)], Doorway { sill: 20, arch: 35 }, [loose(:ale)])
+  (start, waters) = each((0, [145, 150]), (2, [150, 145]))
+  var game = Game(Crypt { ..crypt, start })
+  game.act(:stopper)
+  game.wait(5)
+  expect game.flood.chambers.map(chamber => Int(chamber.water)) == waters
+}

@@ -6,6 +6,21 @@ spec fn could_become(was: Barrel, now: Barrel) -> Bool {
   now.cargo == was.cargo and (now.water == was.water or (was.is_open and now.water > was.water))
 }
 
+fn after_a_tick(take flood: Flood) -> Flood {
+  flood.tick()
+  flood
+}
+
+// How much the barrels that were in a chamber, or in the doorway on its right, have gained since.
+spec fn drunk_from(chamber: Int, before: Game, barrels: [Barrel]) -> Int {
+  require barrels.size == before.barrels.size
+
+  range_list(0, barrels.size).sum(i => {
+    is_there = before.places[i] is :bay(bay) and before.bays.get(bay)?.chamber == chamber
+    if is_there { barrels[i].water - before.barrels[i].water } else { 0 }
+  })
+}
+
 spec fn keeps_order(before: [Place], after: [Place]) -> Bool {
   require before.size == after.size
 
