@@ -1,6 +1,6 @@
 // The plan of a crypt, seen from the side. It's a row of bays, each one barrel wide, with the
 // spring at the left end and the stairs just past the right end.
-import ./barrel { Barrel }
+import ./barrel { Barrel, headroom }
 import ./flood { Chamber, Flood, Height, Wall }
 
 // The roof of every chamber.
@@ -11,7 +11,10 @@ const units_per_bay = 10
 
 // `level` is where the water starts, and `bays` has what starts in each bay.
 pub data Room { floor: Height, level: Height, bays: List<Barrel?> }
-  where floor <= level and not bays.is_empty() and bays.all(can_be_stocked)
+  where floor <= level
+    and floor + headroom(is_ridden: true) <= vault
+    and not bays.is_empty()
+    and bays.all(can_be_stocked)
 
 fn can_be_stocked(stocked: Barrel?) -> Bool {
   if stocked is some(barrel) { not barrel.is_too_heavy_to_float() } else { true }

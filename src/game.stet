@@ -2,9 +2,9 @@
 // them. It knows nothing of the screen or the clock.
 part rules
 
-import ./barrel { Barrel, Berth, crouch_height, headroom, height_with, keeper_dip }
+import ./barrel { Barrel, Berth, barrel_height, crouch_height, headroom, height_with, keeper_dip }
 import ./crypt { Bay, Crypt }
-import ./flood { Chamber, Flood, Height }
+import ./flood { Chamber, Flood, Height, Wall }
 
 // These are in hands.
 pub const keeper_height = 6
@@ -66,10 +66,22 @@ pub type Game {
     }
   }
 
+  // The water meets the same floors and sills as the barrels and the keeper do.
+  claim every bay in @bays { is_part_of(bay, @flood.chambers, @flood.walls) }
+
   // No two barrels are in one bay.
   claim every i, place in @places {
     every j in 0..i { place is not :bay(_) or place != @places[j] }
   }
+
+  // Each barrel has room between the floor and the roof of its bay, and so has the keeper.
+  claim every place in @places {
+    if place is :bay(bay) {
+      bay < @bays.size and has_room(@bays[bay], height_with(bay == @keeper))
+    }
+  }
+
+  claim has_room(@bays[@keeper], 3)
 
   // A barrel has sunk exactly if it draws its whole height.
   claim every i, place in @places { (place is :sunk(_)) == (@barrels[i].hands_drawn() >= 7) }
@@ -96,6 +108,8 @@ pub type Game {
   claim every method { keeps_order(old @places, @places) }
 
 pub fn Game.new(crypt: Crypt) -> Game {
+  require crypt.bays().get(crypt.start) is some(bay) and bay.floor + crouch_height <= bay.roof
+
   claim result.bays == crypt.bays() and result.flood == crypt.flood()
   claim result.mark == crypt.mark and result.landing == crypt.landing
   claim result.keeper == crypt.start and result.ending is none and result.ticks == 0
@@ -145,6 +159,10 @@ pub fn Game.top(self, bay: Size) -> Int {
   claim every i, place in @places {
     if place == :bay(bay) { result == @barrels[i].base(@berth(bay), bay == @keeper) + 7 }
   }
+
+  // Neither a barrel nor the keeper, who needs 3 hands to crouch in, is ever in the stone.
+  claim if @places.has(:bay(bay)) { @bays[bay].floor + 7 <= result <= @bays[bay].roof }
+  claim if bay == @keeper { @bays[bay].floor <= result <= @bays[bay].roof - 3 }
 
   number = @barrel_in(bay) else return @bays[bay].floor
   @barrels[number].top(@berth(bay), is_ridden: bay == @keeper)
@@ -220,7 +238,7 @@ fn Game.hop(edit self, side: Side) {
 
   var target = @keeper + side.step
   if 0 <= target < @bays.size and not @has_footing(target) {
-    if @feet() + crouch_height > @bays[target].roof { fail Refusal.no_headroom }
+    @check_headroom(target, max(@feet(), @bays[target].floor))
     @check_reach(@bays[target].floor)
     target += side.step
   }
@@ -232,7 +250,7 @@ fn Game.hop(edit self, side: Side) {
   }
 
   if target < 0 or not @has_footing(target) { fail Refusal.no_footing }
-  if @top(target) - keeper_dip + crouch_height > @bays[target].roof { fail Refusal.no_headroom }
+  @check_headroom(target, @feet_on_landing(target))
   @check_reach(@top(target))
   @keeper = target
 }
@@ -241,6 +259,16 @@ fn Game.hop(edit self, side: Side) {
 fn Game.has_footing(self, bay: Size) -> Bool {
   @barrel_in(bay) is not none
     or (@bays[bay].is_doorway and @berth(bay).level <= @bays[bay].floor + wading_depth)
+}
+
+// A barrel dips under him, but only as far as the floor, and stone doesn't dip at all.
+fn Game.feet_on_landing(self, bay: Size) -> Int {
+  floor = @bays[bay].floor
+  if @barrel_in(bay) is none { floor } else { max(@top(bay) - keeper_dip, floor + barrel_height) }
+}
+
+fn Game.check_headroom(self, bay: Size, feet: Int) {
+  if feet + crouch_height > @bays[bay].roof { fail Refusal.no_headroom }
 }
 
 fn Game.check_reach(self, height: Int) {

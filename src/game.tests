@@ -183,3 +183,37 @@ test "a barrel takes its water from its own side of a wall" {
   game.wait(5)
   expect game.flood.chambers.map(chamber => Int(chamber.water)) == waters
 }
+
+test "he can't stand on a sill without room to crouch" {
+  for (arch, bay) in [(21, 0), (22, 0), (23, 1)] {
+    var game = Game(two_pools([loose(:wine)], Doorway { sill: 20, arch }, [loose(:wine)]))
+    _ = game.act(:hop(:right)) catch refusal { expect refusal == :no_headroom }
+    expect game.keeper == bay
+  }
+}
+
+test "he can't hop on to a barrel that's aground under a low arch" {
+  for (arch, bay) in [(22, 1), (23, 1), (24, 2)] {
+    bays: List<Barrel?> = [loose(:empty), loose(:empty)]
+    var game = Game(two_pools(bays, Doorway { sill: 14, arch }, [none]))
+    game.act(:paddle(:right))
+    _ = game.act(:hop(:right)) catch refusal { expect refusal == :no_headroom }
+    expect game.keeper == bay
+  }
+}
+
+test "he can't leap through a gap that's too small to crouch in, even from below its sill" {
+  (arch, bay) = each((13, 0), (14, 2))
+  var game = Game(two_pools([roped(:ale, 1)], Doorway { sill: 11, arch }, [roped(:ale, 1)]))
+  _ = game.act(:hop(:right)) catch refusal { expect refusal == :no_headroom }
+  expect game.keeper == bay
+}
+
+test "he hops on to a barrel under an arch only if its dip leaves him room" {
+  (arch, bay) = each((20, 2), (21, 3))
+  left: List<Barrel?> = [none, loose(:empty), loose(:cider)]
+  var game = Game(Crypt { ..two_pools(left, Doorway { sill: 2, arch }, [none]), start: 1 })
+  game.act(:paddle(:right))
+  _ = game.act(:hop(:right)) catch refusal { expect refusal == :no_headroom }
+  expect game.keeper == bay
+}

@@ -21,6 +21,17 @@ spec fn drunk_from(chamber: Int, before: Game, barrels: [Barrel]) -> Int {
   })
 }
 
+spec fn is_part_of(bay: Bay, chambers: [Chamber], walls: [Wall]) -> Bool {
+  bay.chamber < chambers.size
+    and if bay.is_doorway {
+      bay.chamber < walls.size and bay.floor == walls[bay.chamber].sill
+    } else {
+      bay.floor == chambers[bay.chamber].floor
+    }
+}
+
+spec fn has_room(bay: Bay, height: Int) -> Bool { bay.floor + height <= bay.roof }
+
 spec fn keeps_order(before: [Place], after: [Place]) -> Bool {
   require before.size == after.size
 
