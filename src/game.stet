@@ -104,6 +104,13 @@ pub type Game {
     }
   }
 
+  // The keeper stays where he is, makes a hop that's allowed, or goes with the barrel under him.
+  // That includes getting out.
+  claim every method {
+    (from, to) = ((old self).whereabouts(), @whereabouts())
+    to == from or (old self).can_hop_to(to) or (old self).is_carried_to(to, @places)
+  }
+
   // No barrel passes through another, so those that are in bays stay in the same order.
   claim every method { keeps_order(old @places, @places) }
 
@@ -234,7 +241,10 @@ fn Game.barrel_underfoot(self) -> Size { @barrel_in(@keeper) else fail Refusal.n
 
 // Hops to the next bay, or over it if there's nothing there to stand on.
 fn Game.hop(edit self, side: Side) {
+  proved require @ending is none
   claim if fails { identical(self, old self) }
+  claim succeeds == (old self).can_hop(side)
+  claim if succeeds { has_hopped(old self, self, side) }
 
   var target = @keeper + side.step
   if 0 <= target < @bays.size and not @has_footing(target) {
@@ -279,6 +289,7 @@ fn Game.check_reach(self, height: Int) {
 // Moves the keeper's barrel one bay, with the unbroken line of barrels ahead of it. Either they all
 // move or none does. One that's moved past the last bay is hauled up the stairs.
 fn Game.paddle(edit self, side: Side) {
+  proved require @ending is none
   claim if fails { identical(self, old self) }
 
   _ = @barrel_underfoot()

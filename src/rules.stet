@@ -72,3 +72,80 @@ spec fn is_stocked_from(stock: [Barrel?], barrels: [Barrel], places: [Place]) ->
       place is :bay(bay) and bay < stock.size and stock[bay] == barrels[i]
     }
 }
+
+// The keeper's bay, or one past the last if he has got out by the stairs.
+spec fn Game.whereabouts(self) -> Int {
+  if @ending == :escaped { @bays.size } else { @keeper }
+}
+
+spec fn direction(side: Side) -> Int {
+  if side is :right { 1 } else { -1 }
+}
+
+spec fn Game.has_a_barrel_in(self, bay: Int) -> Bool {
+  any place in @places { place is :bay(its_bay) and its_bay == bay }
+}
+
+// There's a barrel, at any depth, or a sill that's under 3 hands of water or less.
+spec fn Game.can_stand_in(self, bay: Int) -> Bool {
+  require 0 <= bay < @bays.size
+
+  @has_a_barrel_in(bay) or (@bays[bay].is_doorway and @berth(bay).level - @bays[bay].floor <= 3)
+}
+
+spec fn Game.is_in_reach(self, height: Int) -> Bool { height <= @top(@keeper) + 4 }
+
+// He needs 3 hands to crouch in. He can count on a barrel to dip by 2, unless the floor stops it.
+spec fn Game.can_land_in(self, bay: Int) -> Bool {
+  if bay == @bays.size { return @is_in_reach(@landing) }
+
+  0 <= bay < @bays.size
+    and @can_stand_in(bay)
+    and @is_in_reach(@top(bay))
+    and if @has_a_barrel_in(bay) {
+      @top(bay) - 2 + 3 <= @bays[bay].roof and has_room(@bays[bay], 10)
+    } else {
+      has_room(@bays[bay], 3)
+    }
+}
+
+// He only leaps over a bay with nothing to stand on, and has to clear both its floor and its roof.
+spec fn Game.can_leap_over(self, bay: Int) -> Bool {
+  0 <= bay < @bays.size
+    and not @can_stand_in(bay)
+    and @is_in_reach(@bays[bay].floor)
+    and @top(@keeper) + 3 <= @bays[bay].roof
+    and has_room(@bays[bay], 3)
+}
+
+spec fn Game.can_hop_to(self, bay: Int) -> Bool {
+  @can_land_in(bay) and match bay - @keeper {
+    -1 | 1 => true
+    -2 => @can_leap_over(bay + 1)
+    2 => @can_leap_over(bay - 1)
+    else => false
+  }
+}
+
+spec fn Game.can_hop(self, side: Side) -> Bool {
+  @can_hop_to(@keeper + direction(side)) or @can_hop_to(@keeper + 2 * direction(side))
+}
+
+// He has gone to that side, and nothing else has changed.
+spec fn has_hopped(before: Game, after: Game, side: Side) -> Bool {
+  (after.whereabouts() - before.keeper) * direction(side) > 0
+    and before.can_hop_to(after.whereabouts())
+    and after.places == before.places
+    and after.barrels == before.barrels
+}
+
+// Whether the barrel that he's on is in `bay` once the barrels are at `places`.
+spec fn Game.is_carried_to(self, bay: Int, places: [Place]) -> Bool {
+  require places.size == @places.size
+
+  any i in 0..places.size { @places[i] == :bay(@keeper) and @is_at(places[i], bay) }
+}
+
+spec fn Game.is_at(self, place: Place, bay: Int) -> Bool {
+  if bay == @bays.size { place is :out } else { place is :bay(its_bay) and its_bay == bay }
+}
