@@ -222,7 +222,12 @@ fn Game.fill_open_barrels(edit self) {
 }
 
 pub fn Game.act(edit self, action: Action) {
-  claim if fails { identical(self, old self) }
+  claim succeeds == (old self).allows(action)
+  claim if succeeds { has_done(old self, self, action) } else { identical(self, old self) }
+
+  // An action takes no time, and can't lose the attempt.
+  claim @ticks == old @ticks and @breath == old @breath
+  claim @ending == old @ending or @ending == :escaped
 
   if @ending is not none { fail Refusal.over }
   match action {
@@ -291,11 +296,22 @@ fn Game.check_reach(self, height: Int) {
 fn Game.paddle(edit self, side: Side) {
   proved require @ending is none
   claim if fails { identical(self, old self) }
+  claim succeeds == (old self).can_paddle(side)
+  claim if succeeds { has_paddled(old self, self, side) }
 
   _ = @barrel_underfoot()
   front = @front_of_line(side)
   (first, last) = (min(@keeper, front), max(@keeper, front))
+  prove not @has_a_barrel_in(front + direction(side))
+  prove every place in @places {
+    if place is :bay(bay) { @is_in_line(bay, side) == (first <= bay <= last) }
+  }
+
   for number, place in @places {
+    invariant every done in 0..number {
+      if @places[done] is :bay(bay) and first <= bay <= last { @can_shift(done, bay, side) }
+    }
+
     if place is :bay(bay) and first <= bay <= last and @snag(number, bay, side) is some(snag) {
       fail Refusal.stuck(number, snag)
     }
@@ -316,6 +332,10 @@ fn Game.front_of_line(self, side: Side) -> Size {
     if place is :bay(bay) { bay != result + side.step }
   }
 
+  claim every bay in min(@keeper, result)..=max(@keeper, result) {
+    bay == @keeper or @has_a_barrel_in(bay)
+  }
+
   var front = @keeper
   while front + side.step >= 0 and @barrel_in(front + side.step) is not none { front += side.step }
   front
@@ -328,6 +348,9 @@ fn Game.place_at(self, bay: Size) -> Place {
 // Returns what would stop the barrel in `bay` from moving to the next bay, apart from other
 // barrels.
 fn Game.snag(self, number: Size, bay: Size, side: Side) -> Snag? {
+  proved require number < @places.size and @places[number] == :bay(bay)
+  claim (result is none) == @can_shift(number, bay, side)
+
   barrel = @barrels[number]
   berth = @berth(bay)
   is_ridden = bay == @keeper

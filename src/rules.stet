@@ -149,3 +149,72 @@ spec fn Game.is_carried_to(self, bay: Int, places: [Place]) -> Bool {
 spec fn Game.is_at(self, place: Place, bay: Int) -> Bool {
   if bay == @bays.size { place is :out } else { place is :bay(its_bay) and its_bay == bay }
 }
+
+// Whether `bay` is in the unbroken line of barrels that starts under him and runs to that side.
+spec fn Game.is_in_line(self, bay: Int, side: Side) -> Bool {
+  (bay - @keeper) * direction(side) >= 0
+    and every between in min(@keeper, bay)..=max(@keeper, bay) { @has_a_barrel_in(between) }
+}
+
+// Whether the barrel in bay `from` is free to move on. It can't be dragged along the floor.
+spec fn Game.can_shift(self, number: Int, from: Int, side: Side) -> Bool {
+  require 0 <= number < @places.size and 0 <= from < @bays.size
+
+  to = from + direction(side)
+  if to == @bays.size { return @has_a_clear_way(number, :out) }
+
+  to >= 0
+    and @has_a_clear_way(number, :bay(to))
+    and @barrels[number].floating_base(@berth(from).level, from == @keeper) >= @bays[to].floor
+}
+
+spec fn Game.can_paddle(self, side: Side) -> Bool {
+  @has_a_barrel_in(@keeper) and every i, place in @places {
+    if place is :bay(bay) and @is_in_line(bay, side) { @can_shift(i, bay, side) }
+  }
+}
+
+// He and the whole line have moved by one bay, and the other barrels are where they were.
+spec fn has_paddled(before: Game, after: Game, side: Side) -> Bool {
+  after.whereabouts() == before.keeper + direction(side)
+    and after.barrels == before.barrels
+    and every i, was in before.places {
+      if was is :bay(bay) and before.is_in_line(bay, side) {
+        before.is_at(after.places[i], bay + direction(side))
+      } else {
+        after.places[i] == was
+      }
+    }
+}
+
+spec fn Game.allows(self, action: Action) -> Bool {
+  @ending is none and match action {
+    :hop(side) => @can_hop(side)
+    :paddle(side) => @can_paddle(side)
+    :stopper => @has_a_barrel_in(@keeper)
+    :cut_rope => any i in 0..@places.size {
+      @places[i] == :bay(@keeper) and @barrels[i].rope is not none
+    }
+  }
+}
+
+spec fn has_done(before: Game, after: Game, action: Action) -> Bool {
+  match action {
+    :hop(side) => has_hopped(before, after, side)
+    :paddle(side) => has_paddled(before, after, side)
+    :stopper | :cut_rope => has_tended(before, after, action)
+  }
+}
+
+// Nothing has moved, and all that has changed is the stopper or the rope of the barrel under him.
+spec fn has_tended(before: Game, after: Game, action: Action) -> Bool {
+  after.whereabouts() == before.keeper
+    and after.places == before.places
+    and every i, was in before.barrels {
+      now = after.barrels[i]
+      is_his = before.places[i] == :bay(before.keeper)
+      now.water == was.water
+        and now.is_open == if is_his and action is :stopper { not was.is_open } else { was.is_open }
+        and now.rope == if is_his and action is :cut_rope { none } else { was.rope }
+    }
+}
