@@ -86,6 +86,11 @@ pub type Game {
   // A barrel has sunk exactly if it draws its whole height.
   claim every i, place in @places { (place is :sunk(_)) == (@barrels[i].hands_drawn() >= 7) }
 
+  // Once an attempt is over, nothing can change it or its score.
+  claim every pub method {
+    if old @ending is not none { identical(self, old self) }
+  }
+
   // The stone, the stairs and the mark never move.
   claim every method {
     @bays == old @bays and @mark == old @mark and @landing == old @landing
@@ -119,7 +124,8 @@ pub fn Game.new(crypt: Crypt) -> Game {
 
   claim result.bays == crypt.bays() and result.flood == crypt.flood()
   claim result.mark == crypt.mark and result.landing == crypt.landing
-  claim result.keeper == crypt.start and result.ending is none and result.ticks == 0
+  claim result.keeper == crypt.start and result.ending is none
+  claim result.ticks == 0 and result.breath == 60
 
   // It has the crypt's barrels, each in its own bay, and no others.
   claim is_stocked_from(crypt.stock(), result.barrels, result.places)
@@ -194,6 +200,11 @@ pub fn Game.score(self) -> Int {
 }
 
 pub fn Game.tick(edit self) {
+  claim @keeper == old @keeper and has_only_soaked(old self, self)
+  claim if old @ending is none {
+    @ticks == old @ticks + 1 and @breath == @breath_after(old @breath) and @has_the_right_ending()
+  }
+
   if @ending is not none { return }
 
   @flood.tick()
@@ -204,9 +215,7 @@ pub fn Game.tick(edit self) {
 }
 
 fn Game.fill_open_barrels(edit self) {
-  claim every i, was in old @places {
-    @places[i] == was or (was is :bay(bay) and @places[i] == :sunk(bay))
-  }
+  claim has_only_soaked(old self, self)
 
   for number in 0..@barrels.size {
     invariant every i, was in old @flood.chambers {

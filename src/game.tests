@@ -217,3 +217,18 @@ test "he hops on to a barrel under an arch only if its dip leaves him room" {
   _ = game.act(:hop(:right)) catch refusal { expect refusal == :no_headroom }
   expect game.keeper == bay
 }
+
+test "barrels that are open at once fill at the same rate, whoever is on them" {
+  var game = Game(pool([loose(:ale), loose(:ale), loose(:ale)]))
+  for action in [Action.stopper, :hop(:right), :hop(:right), :stopper] { game.act(action) }
+  game.wait(10)
+  expect game.barrels.map(barrel => Int(barrel.water)) == [10, 0, 10]
+}
+
+test "an open barrel in a doorway drinks from the chamber on its left" {
+  var game = Game(two_pools([loose(:empty)], Doorway { sill: 2, arch: 35 }, [none]))
+  game.act(:paddle(:right))
+  game.act(:stopper)
+  game.tick()
+  expect game.flood.chambers.map(chamber => Int(chamber.water)) == [149, 150]
+}

@@ -218,3 +218,31 @@ spec fn has_tended(before: Game, after: Game, action: Action) -> Bool {
         and now.rope == if is_his and action is :cut_rope { none } else { was.rope }
     }
 }
+
+// Time moves no barrel, pulls no stopper and cuts no rope. A barrel that's in a bay may gain one
+// unit, and sink there.
+spec fn has_only_soaked(before: Game, after: Game) -> Bool {
+  after.barrels.size == before.barrels.size and every i, was in before.barrels {
+    (now, place) = (after.barrels[i], after.places[i])
+    now.rope == was.rope
+      and now.is_open == was.is_open
+      and if before.places[i] is :bay(bay) {
+        now.water <= was.water + 1 and (place == :bay(bay) or place == :sunk(bay))
+      } else {
+        now.water == was.water and place == before.places[i]
+      }
+  }
+}
+
+// He's 6 hands tall, unless he's crouching under a roof. He has 60 ticks of breath, and gets it
+// back twice as fast as he loses it.
+spec fn Game.breath_after(self, breath: Int) -> Int {
+  level = @berth(@keeper).level
+  is_under = level >= @top(@keeper) + 6 or level >= @bays[@keeper].roof
+  if is_under { breath - 1 } else { min(breath + 2, 60) }
+}
+
+spec fn Game.has_the_right_ending(self) -> Bool {
+  if @breath == 0 { return @ending == :drowned }
+  if @berth(@bays.size - 1).level >= @mark { @ending == :barred_in } else { @ending is none }
+}
