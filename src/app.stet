@@ -26,9 +26,28 @@ pub type App {
   pub readonly mode: Mode = :menu,
   pub readonly refusal: Refusal? = none,
   refused_at: Size = 0,
+} where best.size == stages.size
+  // An escape is never left out of the best scores.
+  claim if @game.ending == :escaped { @best[@number] is some(best) and best >= @game.score() }
+
+  // A best score changes only to a higher one, which he has just escaped that crypt with.
+  claim every method {
+    every number, was in old @best {
+      @best[number] == was or (number == @number and is_a_record(@game, was, @best[number]))
+    }
+  }
+
+spec fn is_a_record(game: Game, was: Int?, now: Int?) -> Bool {
+  brought_out = game.places.count(place => place is :out)
+  game.ending == :escaped
+    and now is some(score)
+    and score == brought_out
+    and if was is some(beaten) { score > beaten } else { true }
 }
 
 pub fn App.new(number: StageNumber = 0) -> App {
+  claim every best in result.best { best is none }
+
   game = Game(stages[number].crypt)
   motion = Motion(game)
   App {

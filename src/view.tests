@@ -143,3 +143,29 @@ test "any keys can be pressed, on a screen of any size" (columns: u8, rows: u8, 
     expect player.app.total_score() <= 22
   }
 }
+
+// Shoves a barrel up the stairs of the first crypt, and stays behind on another.
+fn with_one_barrel_out() -> Player {
+  var player = Player(0)
+  _ = player.press("\r{right}{up}")
+  while player.app.game.barrels_out() == 0 {
+    _ = player.press("df")
+    for _ in 0..20 { player.app.next_frame() }
+  }
+
+  player
+}
+
+test "a lost attempt scores nothing, on the screen or in the menu, whatever is done afterward" {
+  (keys, ending) = each((down, "Your breath gives out"), ("f", "they bar the door"))
+  var player = with_one_barrel_out()
+  _ = player.press("p\r{keys}")
+  while player.app.game.ending is none { player.app.next_frame() }
+  screen = player.screen()
+  expect screen.contains(ending) and screen.contains("Barrels out: 1 (par 3)")
+  expect screen.contains("Score: 0 barrels. Par is 3.")
+
+  for (_, action) in action_keys { player.app.act(action) }
+  expect player.app.best.all(best => best is none)
+  expect player.press("q").contains("Barrels brought out: 0 of 22")
+}
