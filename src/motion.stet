@@ -61,6 +61,12 @@ fn keeper_spot(game: Game) -> Spot {
 }
 
 fn barrel_spot(game: Game, number: Size) -> Spot {
+  // A barrel's spot is at the height that it floats at now.
+  claim if game.places[number] is :bay(bay) {
+    result.x == bay * bay_width
+      and result.y == game.barrels[number].base(game.berth(bay), bay == game.keeper)
+  }
+
   match game.places[number] {
     :bay(bay) => Spot { x: bay * bay_width, y: game.top(bay) - barrel_height }
     :sunk(bay) => Spot { x: bay * bay_width, y: game.bays[bay].floor }

@@ -44,3 +44,26 @@ test "he faces the way that he last went" {
     expect motion.faces_left == (side == :left)
   }
 }
+
+test "whatever he does, every figure comes to rest where the game has it" (
+  moves: List<(Action, u8)>,
+) {
+  var game = Game(stages[each(0..stages.size)].crypt), motion = Motion(game)
+  for (action, ticks) in moves.first_items(12) {
+    _ = game.act(action) catch _ {}
+    for _ in 0..ticks % 32 { game.tick() }
+    motion.settle(game)
+
+    if game.ending != :escaped {
+      expect motion.keeper == Spot { x: 7 * game.keeper, y: game.feet() }
+    }
+
+    for number, place in game.places {
+      expect motion.barrels[number] == match place {
+        :bay(bay) => Spot { x: 7 * bay, y: game.top(bay) - 7 }
+        :sunk(bay) => Spot { x: 7 * bay, y: game.bays[bay].floor }
+        :out => door(game)
+      }
+    }
+  }
+}
