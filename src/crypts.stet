@@ -1,4 +1,4 @@
-// The crypts that the player goes through, in order. crypts.tests has a way out of each.
+// The crypts that the player goes through, in order. walkthroughs.tests has a way out of each.
 import ./barrel { Barrel, Cargo }
 import ./crypt { Crypt, Doorway, Room }
 import ./flood { Height }

@@ -1,4 +1,5 @@
 // A Session runs the view with no terminal.
+import ./walkthroughs { walkthroughs }
 
 const left = "\x1b[D"
 const right = "\x1b[C"
@@ -168,4 +169,75 @@ test "a lost attempt scores nothing, on the screen or in the menu, whatever is d
   for (_, action) in action_keys { player.app.act(action) }
   expect player.app.best.all(best => best is none)
   expect player.press("q").contains("Barrels brought out: 0 of 22")
+}
+
+// Presses a key twice a second, until it works.
+fn Player.insist(edit self, key: Str) {
+  while @app.game.ending is none {
+    for _ in 0..500 / frame_time.ms() { @app.next_frame() }
+    _ = @press(key)
+    if @app.refusal is none { return }
+  }
+}
+
+fn Player.fill_to(edit self, draft: Int) {
+  number = @app.game.barrel_in(@app.game.keeper) else panic("he isn't on a barrel")
+  @insist(down)
+  while @app.game.ending is none and @app.game.barrels[number].draft(is_ridden: false) < draft {
+    @app.next_frame()
+  }
+
+  @insist(down)
+}
+
+test "the whole game can be won from the keyboard, at two keys a second" {
+  var player = Player(0)
+  for number, walkthrough in walkthroughs {
+    _ = player.press("\r")
+    for key in walkthrough.chars {
+      match key {
+        '<' => player.insist(left)
+        '>' => player.insist(right)
+        '^' => player.insist(up)
+        'a' | 'd' => player.insist("{key}")
+        else => player.fill_to(key.to_digit(10) else panic("that's not a key"))
+      }
+    }
+
+    par = stages[number].par
+    expect player.screen().contains("Score: {par} barrels. Par is {par}.")
+    _ = player.press("\r")
+  }
+
+  expect player.screen().contains("Barrels brought out: 22 of 22")
+  expect player.app.best == [3, 3, 3, 6, 7]
+}
+
+test "a hurry stops when his head goes under" {
+  var player = Player(0)
+  _ = player.press("\r{right}f")
+  while not player.app.game.is_under_water() {
+    expect player.app.mode == :hurrying
+    player.app.next_frame()
+  }
+
+  expect player.app.mode == :playing and player.app.game.breath >= full_breath - 2
+}
+
+test "each refusal says what's in the way, and by how much" {
+  game = Game(stages[0].crypt)
+  cases: List<(Refusal, Str)> = [
+    (:no_rope, "This barrel isn't roped."),
+    (:no_footing, "There's nothing to land on, and you can't swim."),
+    (:no_headroom, "There's no room for you under that arch."),
+    (:out_of_reach(2), "That's 2 hands too high to hop to."),
+    (:stuck(0, :end_wall), "Your barrel is against the wall."),
+    (:stuck(1, :rope), "The empty barrel ahead is roped down."),
+    (:stuck(0, :too_shallow(3)), "Your barrel needs the water 3 hands deeper."),
+    (
+      :stuck(2, :below_landing(1)),
+      "The ale barrel ahead floats 1 hand too low to haul up the stairs.",
+    ),
+  ]
+  for (refusal, words) in cases { expect explanation(game, refusal) == words }
 }
