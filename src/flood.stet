@@ -44,7 +44,7 @@ pub fn Chamber.level(self) -> Size {
 }
 
 // Whether the chamber's surface is as high as `height`.
-spec fn reaches(chamber: Chamber, height: Int) -> Bool {
+pub spec fn reaches(chamber: Chamber, height: Int) -> Bool {
   chamber.water >= (height - chamber.floor) * chamber.area
 }
 

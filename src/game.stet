@@ -205,6 +205,10 @@ pub fn Game.tick(edit self) {
     @ticks == old @ticks + 1 and @breath == @breath_after(old @breath) and @has_the_right_ending()
   }
 
+  claim if old @ending is none {
+    every i in 0..@barrels.size { has_drunk_if_it_could(old self, self, i) }
+  }
+
   if @ending is not none { return }
 
   @flood.tick()
@@ -216,8 +220,10 @@ pub fn Game.tick(edit self) {
 
 fn Game.fill_open_barrels(edit self) {
   claim has_only_soaked(old self, self)
+  claim every i in 0..@barrels.size { has_drunk_if_it_could(old self, self, i) }
 
   for number in 0..@barrels.size {
+    invariant every done in 0..number { has_drunk_if_it_could(old self, self, done) }
     invariant every i, was in old @flood.chambers {
       @flood.chambers[i].water + drunk_from(i, old self, @barrels) == was.water
     }

@@ -232,3 +232,11 @@ test "an open barrel in a doorway drinks from the chamber on its left" {
   game.tick()
   expect game.flood.chambers.map(chamber => Int(chamber.water)) == [149, 150]
 }
+
+test "an open barrel goes on filling after another has sunk" {
+  var game = Game(pool([loose(:wine), loose(:ale)]))
+  for action in [Action.stopper, :hop(:right), :stopper] { game.act(action) }
+  game.wait(30)
+  expect game.places == [:sunk(0), :bay(1)]
+  expect game.barrels.map(barrel => Int(barrel.water)) == [24, 30]
+}

@@ -234,6 +234,19 @@ spec fn has_only_soaked(before: Game, after: Game) -> Bool {
   }
 }
 
+// An open barrel has gained a unit, unless the water around it is no higher than the water in it.
+spec fn has_drunk_if_it_could(before: Game, after: Game, number: Int) -> Bool {
+  require 0 <= number < before.barrels.size and after.barrels.size == before.barrels.size
+  require after.flood.chambers.size == before.flood.chambers.size
+
+  :bay(bay) = before.places[number] else return true
+  (was, stone) = (before.barrels[number], before.bays[bay])
+  chamber = after.flood.chambers[stone.chamber]
+  not was.is_open
+    or after.barrels[number].water == was.water + 1
+    or not flood.reaches(chamber, stone.floor + was.water / 8 + 1)
+}
+
 // He's 6 hands tall, unless he's crouching under a roof. He has 60 ticks of breath, and gets it
 // back twice as fast as he loses it.
 spec fn Game.breath_after(self, breath: Int) -> Int {
