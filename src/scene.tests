@@ -1,7 +1,8 @@
 import extra/tui { Frame }
-import ./crypt { Crypt, Room }
+import ./crypt { Crypt, Doorway, Room }
 import ./crypts { stages }
 import ./flood
+import ./game { Action }
 
 fn plain_lines(game: Game, focus: Int, columns: Int, rows: Int) -> List<Text> {
   var frame = Frame((columns, rows))
@@ -80,4 +81,86 @@ test "a barrel is drawn lower as it fills, and the keeper on it, and it bobs up 
 
   game.act(:hop(:right))
   expect figure_heights(settled_frame(game, edit motion), 2) == List.filled_by(7, i => base + i)
+}
+
+// The left end of a crypt, in the rows from one even height down to another.
+fn lines_between(game: Game, high: Int, low: Int) -> List<Text> {
+  plain_lines(game, 0, 40, 20)[(40 - high) / 2..(40 - low) / 2].map(line => line)
+}
+
+// A pool with a barrel in it, and a wall with another room beyond it.
+fn walled(doorway: Doorway, far_level: flood.Height) -> Game {
+  rooms: List<Room> = [
+    Room { floor: 2, level: 10, bays: [Barrel(:wine)] },
+    Room { floor: 2, level: far_level, bays: [none, none, none] },
+  ]
+  Game(Crypt { rooms, doorways: [doorway], spring: 0, mark: 14, landing: 28, start: 0 })
+}
+
+test "each chamber is drawn at its own level, with the red mark in the last" {
+  expect lines_between(walled(Doorway { sill: 12, arch: 30 }, 4), 14, 2) == [
+    `## ~  ███ ▀         ▀  ▀  ▀  ▀  ▀  ▀  ▀`,
+    `## ~_ █▄█▄  #######`,
+    `##~~~██████~#######`,
+    `##~~~██████~#######`,
+    `##~~~▀████▀~#######`,
+    `##~~~~~~~~~~#######~~~~~~~~~~~~~~~~~~~~~`,
+  ]
+}
+
+test "water is drawn pouring over a sill, or out of a grate, that it has reached" {
+  expect lines_between(walled(Doorway { sill: 10, arch: 30 }, 4), 12, 6)
+    == [`## ~_ █▄█▄  ________`, `##~~~██████~#######~`, `##~~~██████~#######~`]
+
+  expect lines_between(walled(Doorway { sill: 12, arch: 30, grate: 8 }, 4), 12, 6)
+    == [`## ~_ █▄█▄  #######`, `##~~~██████~"""""""_`, `##~~~██████~#######~`]
+}
+
+test "he's drawn crouching under an arch" {
+  var game = walled(Doorway { sill: 2, arch: 14 }, 10)
+  game.act(:paddle(:right))
+  expect lines_between(game, 16, 8) == [
+    `## ~        #######`,
+    `## ~         ▄███▄  ▀  ▀  ▀  ▀  ▀  ▀  ▀`,
+    `## ~_       ▀███▄`,
+    `##~~~~~~~~~~██████~~~~~~~~~~~~~~~~~~~~~~`,
+  ]
+}
+
+test "a hop under an arch is drawn flat, so that he clears it" {
+  var game = walled(Doorway { sill: 11, arch: 14 }, 10), motion = Motion(game)
+  game.act(:hop(:right))
+  for _ in 0..6 {
+    motion.advance(game)
+    var frame = Frame((40, 20))
+    paint(game, motion, 0, 40, 40).show(edit frame, has_colors: false)
+    for x in 7..14 { expect figure_heights(frame, x).all(y => 11 <= y < 14) }
+  }
+}
+
+test "a barrel that has sunk is drawn in pieces on the floor" {
+  var game = two_barrels(:wine, none)
+  for action in [Action.stopper, :hop(:right)] { game.act(action) }
+  for _ in 0..24 { game.tick() }
+  expect lines_between(game, 6, 0) == [
+    `##~~~~~~~~~~~~~~~~~~~~~~~~~~~~~~~~~~~~~~`,
+    `##~~~▄~~▄~~~~~~~~~~~~~~~~~~~~~~~~~~~~~~~`,
+    `##===▀▀=▀▀▀=============================`,
+  ]
+}
+
+test "the water is drawn at its level all along every crypt" {
+  var game = Game(stages[each(0..stages.size)].crypt)
+  for _ in 0..each(0, 150) { game.tick() }
+  lines = plain_lines(game, 0, 240, 20).map(line => line.char_list())
+  left = window_start(0, 240, left_edge, right_edge(game))
+  for bay, stone in game.bays {
+    // No figure is drawn in a bay's last column. A stream may run through a doorway, and one hand
+    // of water may share its cell with the floor.
+    level = game.berth(bay).level
+    if stone.is_doorway or level < stone.floor + 2 { continue }
+    glyphs = lines.map(line => line.get(7 * bay + 6 - left) else ' ')
+    top_row = glyphs.find_where(glyph => glyph is '~' | '_') else panic("it's drawn dry")
+    expect 40 - 2 * top_row - Int(glyphs[top_row] == '_') == level
+  }
 }

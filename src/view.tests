@@ -241,3 +241,26 @@ test "each refusal says what's in the way, and by how much" {
   ]
   for (refusal, words) in cases { expect explanation(game, refusal) == words }
 }
+
+test "the header counts down by the water in the last chamber" {
+  var player = Player(0)  // The first chamber starts at 7 hands, the last at 4, and the mark is 22.
+  _ = player.press("\r")
+  player.wait(100)
+  expect player.screen().contains("Red mark: 18 hands to go")
+}
+
+test "the gauge shows the water that his barrel has taken on" {
+  var player = Player(1)
+  _ = player.press("\r{down}")
+  player.wait(32)
+  expect player.press(down).contains("Your empty barrel draws [███····] 3 hands. Plugged.")
+}
+
+test "the menu shows a best score beside its own crypt only" {
+  var player = Player(0)
+  _ = player.press("\r{right}{up}{left}")
+  player.paddle_out()
+  lines = player.press("q{down}").lines().map(line => line.words().list().join(" "))
+  expect lines.any(line => line.contains("1. The Buttery 3 of 3"))
+  expect lines.any(line => line.contains("2. The Low Arch -"))
+}
