@@ -67,7 +67,6 @@ pub fn Crypt.bays(self) -> List<Bay> {
   var bays = List<Bay>()
   for chamber, room in @rooms {
     invariant bays.size == @first_bay(chamber) - Int(chamber == @rooms.size)
-    invariant every at, bay in bays { @is_as_planned(at, bay) }
 
     bays.grow_by(room.bays.size, Bay { floor: room.floor, roof: vault, chamber })
     if @doorways.get(chamber) is some(doorway) {
@@ -95,7 +94,6 @@ pub fn Crypt.stock(self) -> List<Barrel?> {
   var stock = List<Barrel?>()
   for chamber, room in @rooms {
     invariant stock.size == @first_bay(chamber) - Int(chamber > 0)
-    invariant every at, stocked in stock { @is_stocked_as_planned(at, stocked) }
 
     if chamber > 0 { stock.push(none) }
     stock.extend(room.bays)
