@@ -52,6 +52,8 @@ pub fn Barrel.drink(edit self, berth: Berth) -> Bool {
 
 // How many hands below the surface its base is, when it floats freely.
 pub fn Barrel.draft(self, is_ridden: Bool) -> Int {
+  claim result == @hands_drawn() + if is_ridden { 2 } else { 0 }
+
   @cargo.draft + @water / units_per_hand + if is_ridden { keeper_dip } else { 0 }
 }
 

@@ -164,7 +164,15 @@ pub fn Game.berth(self, bay: Size) -> Berth {
 }
 
 // Returns the number of the barrel that's in a bay.
-pub fn Game.barrel_in(self, bay: Size) -> Size? { @places.find(:bay(bay)) }
+pub fn Game.barrel_in(self, bay: Size) -> Size? {
+  claim if result is some(number) {
+    @places[number] == :bay(bay)
+  } else {
+    not @has_a_barrel_in(bay)
+  }
+
+  @places.find(:bay(bay))
+}
 
 // The height of what there is to stand on in a bay.
 pub fn Game.top(self, bay: Size) -> Int {
