@@ -21,6 +21,7 @@
 - A barrel that comes to draw 7 hands breaks up on the floor. It keeps its water, is in nobody's way, and can't be brought out.
 - A rope or an arch holds a barrel below the height that it would float at, and the floor holds it above.
 - The keeper hops over one empty bay, but no more. He dives for a barrel at any depth, but only steps on a sill that's under 3 hands of water or less.
+- He needs room to crouch in a bay that he lands in or leaps over. Under an arch he can count on a barrel's dip, but only as far as the floor lets it sink.
 - He drowns after six seconds with his head under, and gets his breath back twice as fast. A hurry stops when his head goes under.
 - A line of barrels moves as one, or not at all. Paddling his own barrel up the stairs takes the keeper out too, and hopping out leaves it behind.
 - An attempt is lost when the water in the last chamber gets to the red mark.

@@ -21,22 +21,41 @@ It's made for 80 columns by 24 rows or more, with 256 colors or more. With fewer
 Heights are in hands, and a hand is one pixel, or half a row. A barrel is 7 hands tall, and dips 2 under the keeper, who needs 3 to crouch in and can hop up 4. It can be paddled up the stairs once its top, with nobody on it, would be level with the lowest one.
 
 ## What's proved
+These hold in any crypt, and not just the five. They're about calls that return, so they don't rule out a panic.
+
+**The crypt**
+- An attempt starts with the floors, sills, arches, grates, water and barrels that are in the crypt's plan. The stone never moves.
+
+**The water**
 - The water in the chambers and the barrels, including those that have sunk or gone out, is always exactly what was there at first plus what the spring has poured.
-- Apart from the spring's, a chamber gains water only while a neighbor's surface is up to the sill or the grate between them.
-- A barrel that's clear of the floor and the roof, and has no rope, floats at a height that's set by the water's level, its contents and whether it's ridden. More water in it, or a rider, never lifts it.
-- A barrel never gets lighter, and gets heavier only while its stopper is out.
-- No two barrels are in one bay. A barrel moves one bay at a time, only if it's unroped and clears that bay's floor and roof, and goes out only from the last bay when its top is up to the landing.
-- An action that's refused changes nothing in the crypt.
+- Water runs from one side of a wall to the other only if the chamber that it leaves by is up to that wall's sill or grate. Apart from the spring's, no chamber gains water in any other way. How much runs, and that any does, is only tested.
+- What a barrel takes on comes out of the chamber that it's in.
+
+**The barrels**
+- A barrel floats at a height that's set by the water's level, its contents and whether the keeper is on it. It's higher only if it's aground, and lower only if it's against the roof or its rope is taut. More water in it, or a rider, never lifts it.
+- A barrel never gets lighter. It gains a unit in each tick while its stopper is out and the water around it is higher than the water in it, and none while it's plugged. It has sunk exactly if it draws 7 hands.
+- No two barrels are in one bay, none passes another, and none is ever in the stone. A barrel moves one bay at a time, only if it's unroped and clears that bay's floor and roof, and goes out only from the last bay when its top is up to the landing.
+
+**The keeper**
+- He always has room to crouch. He moves, or gets out, only by a hop or with the barrel under him.
+- A hop is allowed exactly when there's a barrel, a sill that he can wade or the stairs, next to him or past one bay with nothing to stand on, and he has the reach and the headroom for the bay that he lands in and any that he leaps.
+- Paddling is allowed exactly when every barrel in his line can move, and it moves just those. Pulling a stopper or cutting a rope changes only the barrel under him. An action that's refused changes nothing in the crypt.
+- His breath lasts 60 ticks with his head under, and comes back twice as fast. An attempt is lost exactly when it runs out or the water gets to the red mark. Once an attempt is over, nothing changes it.
+
+**The score**
 - The score is the number of barrels that are out if the keeper escaped, and otherwise 0.
+- A crypt's best score changes only to a higher one that he has just escaped with, and no escape is left out of it. Showing the scores is only tested.
 
 ## What's only tested
-- That water does spill, that open barrels do fill, and that a move that fits is allowed.
-- Building a crypt from its plan, finding each bay's water level and telling which barrel is ridden, which the proofs about barrels rely on.
-- Hopping, breath, and how an attempt ends.
-- That each crypt can be escaped with its par, at two keys a second.
-- The picture, the keys, the menu and its best scores.
+- That water does spill over sills and trickle through grates, and how fast.
+- That each crypt can be escaped with its par at two keys a second, both by the rules alone and from the keyboard.
+- Which reason is given for a refusal, and by how many hands it missed.
+- The picture. The spot that a barrel is drawn moving toward is proved to be at its floating height, but getting there and painting it are only tested. The proofs about stone don't cover a figure that's drawn between two bays.
+- The keys, the pace, the text on the screen, and the menu, including that it starts the crypt that it names.
 
-Indexes and arithmetic that the compiler can't show to be safe are checked at run time.
+## What's checked at run time
+- Indexes and arithmetic that the compiler can't show to be safe.
+- That a crypt's plan makes sense: each room has room for a barrel with the keeper on it, its barrels can float, and he starts where he can crouch.
 
 ## The code
 | File in src/ | What it has |
@@ -44,5 +63,6 @@ Indexes and arithmetic that the compiler can't show to be safe are checked at ru
 | flood.stet, barrel.stet | How water runs, and how a barrel floats |
 | crypt.stet, crypts.stet | What a crypt is made of, and the five of them |
 | game.stet | The rules of one attempt |
+| rules.stet | The same rules again, as the terms that game.stet's claims use |
 | app.stet, view.stet, main.stet | The menu and the pace, the text and the keys, and the terminal |
 | motion.stet, scene.stet, picture.stet | Animation, painting, and pixels |
