@@ -33,7 +33,7 @@ These hold in any crypt, and not just the five. They're about calls that return,
 
 **The barrels**
 - A barrel floats at a height that's set by the water's level, its contents and whether the keeper is on it. It's higher only if it's aground, and lower only if it's against the roof or its rope is taut. More water in it, or a rider, never lifts it.
-- A barrel never gets lighter. It gains a unit in each tick while its stopper is out and the water around it is higher than the water in it, and none while it's plugged. It has sunk exactly if it draws 7 hands.
+- A barrel never gets lighter. It gains nothing while it's plugged. Until it sinks or goes out, it gains a unit in each tick while its stopper is out and the water around it is higher than the water in it. It has sunk exactly if it draws 7 hands.
 - No two barrels are in one bay, none passes another, and none is ever in the stone. A barrel moves one bay at a time, only if it's unroped and clears that bay's floor and roof, and goes out only from the last bay when its top is up to the landing.
 
 **The keeper**
