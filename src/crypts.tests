@@ -95,3 +95,16 @@ test "each grate lets water through before any goes over its sill" {
   while flood.chambers[wall + 1].water == water { flood.tick() }
   expect flood.chambers[wall].level() == level and level < crypt.doorways[wall].sill
 }
+
+test "a chamber that's spilling stays up to its sill while a barrel fills from it" {
+  var game = Game(stages[0].crypt)  // The sill is at 10, and the spring pours 2 units a tick.
+  while game.flood.chambers[1].water == 0 { game.tick() }
+
+  game.act(:stopper)
+  for _ in 0..30 {
+    spilled = game.flood.chambers[1].water
+    game.tick()
+    expect game.berth(0).level == 10
+    expect game.flood.chambers[1].water == spilled + 1
+  }
+}
