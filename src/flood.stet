@@ -54,7 +54,7 @@ spec fn reaches_a_gap(chamber: Chamber, wall: Wall) -> Bool {
 
 // Chamber i gained water, beyond the spring's in the first, only if a neighbor's surface was up to
 // a gap in the wall between them.
-spec fn is_fed_through_a_gap(before: Flood, after: [Chamber], i: Int) -> Bool {
+pub spec fn is_fed_through_a_gap(before: Flood, after: [Chamber], i: Int) -> Bool {
   require 0 <= i < after.size and after.size == before.chambers.size
 
   after[i].water <= before.chambers[i].water + (if i == 0 { before.spring } else { 0 })

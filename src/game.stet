@@ -4,7 +4,7 @@ part rules
 
 import ./barrel { Barrel, Berth, barrel_height, crouch_height, headroom, height_with, keeper_dip }
 import ./crypt { Bay, Crypt }
-import ./flood { Chamber, Flood, Height, Wall }
+import ./flood { Chamber, Flood, Height, Wall, is_fed_through_a_gap }
 
 // These are in hands.
 pub const keeper_height = 6
@@ -63,6 +63,13 @@ pub type Game {
         and floor == chamber.floor
         and area == chamber.area
         and water + drunk_from(i, old self, @barrels) == chamber.water
+    }
+  }
+
+  // By the levels that the player sees, a chamber fills only from a neighbor that's up to a gap.
+  claim every pub method {
+    @flood.chambers.size == (old @flood).chambers.size and every i in 0..@flood.chambers.size {
+      is_fed_through_a_gap(old @flood, @flood.chambers, i)
     }
   }
 
