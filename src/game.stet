@@ -55,15 +55,10 @@ pub type Game {
   claim @flood.total() + @barrels.sum(each => each.water)
     == @starting_water + @ticks * @flood.spring
 
-  // Water moves only as a tick of the flood moves it, or into a barrel from the chamber around it.
+  // Water moves only into a barrel from the chamber around it, or as a tick of the flood moves it.
   claim every method {
-    flowed = if @ticks == old @ticks { old @flood } else { after_a_tick(old @flood) }
-    @flood.walls == flowed.walls and every i, chamber in flowed.chambers {
-      @flood.chambers[i] is Chamber { floor, area, water }
-        and floor == chamber.floor
-        and area == chamber.area
-        and water + drunk_from(i, old self, @barrels) == chamber.water
-    }
+    left = left_by_the_barrels(old self, @barrels)
+    @flood == if @ticks == old @ticks { left } else { after_a_tick(left) }
   }
 
   // By the levels that the player sees, a chamber fills only from a neighbor that's up to a gap.
@@ -226,9 +221,10 @@ pub fn Game.tick(edit self) {
 
   if @ending is not none { return }
 
+  // The barrels drink first, so that only the water that they leave runs over a sill.
+  @fill_open_barrels()
   @flood.tick()
   @ticks += 1
-  @fill_open_barrels()
   @breath = if @is_under_water() { @breath - 1 } else { min(@breath + 2, full_breath) }
   if @breath == 0 { @ending = :drowned } else if @last_level() >= @mark { @ending = :barred_in }
 }

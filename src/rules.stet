@@ -21,6 +21,19 @@ spec fn drunk_from(chamber: Int, before: Game, barrels: [Barrel]) -> Int {
   })
 }
 
+// The flood, less what the barrels have drunk from each chamber. They can't have drunk more than it
+// had, or Game's total would be off.
+spec fn left_by_the_barrels(before: Game, barrels: [Barrel]) -> Flood {
+  require barrels.size == before.barrels.size
+
+  chambers = range_list(0, before.flood.chambers.size).map(i => {
+    was = before.flood.chambers[i]
+    Chamber { ..was, water: Size.of(was.water - drunk_from(i, before, barrels)) else 0 }
+  })
+
+  Flood(chambers, before.flood.walls, before.flood.spring)
+}
+
 spec fn is_part_of(bay: Bay, chambers: [Chamber], walls: [Wall]) -> Bool {
   bay.chamber < chambers.size
     and if bay.is_doorway {
@@ -237,11 +250,10 @@ spec fn has_only_soaked(before: Game, after: Game) -> Bool {
 // An open barrel has gained a unit, unless the water around it is no higher than the water in it.
 spec fn has_drunk_if_it_could(before: Game, after: Game, number: Int) -> Bool {
   require 0 <= number < before.barrels.size and after.barrels.size == before.barrels.size
-  require after.flood.chambers.size == before.flood.chambers.size
 
   :bay(bay) = before.places[number] else return true
   (was, stone) = (before.barrels[number], before.bays[bay])
-  chamber = after.flood.chambers[stone.chamber]
+  chamber = left_by_the_barrels(before, after.barrels).chambers[stone.chamber]
   not was.is_open
     or after.barrels[number].water == was.water + 1
     or not flood.reaches(chamber, stone.floor + was.water / 8 + 1)
