@@ -240,3 +240,10 @@ test "an open barrel goes on filling after another has sunk" {
   expect game.places == [:sunk(0), :bay(1)]
   expect game.barrels.map(barrel => Int(barrel.water)) == [24, 30]
 }
+
+test "the barrel that he hops to the stairs from bobs back" {
+  var game = Game(Crypt { ..pool([loose(:empty)]), landing: 23 })
+  expect game.top(0) == 19
+  game.act(:hop(:right))
+  expect game.ending == :escaped and game.top(0) == 21
+}
