@@ -180,7 +180,9 @@ pub fn Game.barrel_in(self, bay: Size) -> Size? {
 pub fn Game.top(self, bay: Size) -> Int {
   claim if not @places.has(:bay(bay)) { result == @bays[bay].floor }
   claim every i, place in @places {
-    if place == :bay(bay) { result == @barrels[i].base(@berth(bay), bay == @keeper) + 7 }
+    if place == :bay(bay) {
+      result == @barrels[i].base(@berth(bay), bay == @whereabouts()) + 7
+    }
   }
 
   // Neither a barrel nor the keeper, who needs 3 hands to crouch in, is ever in the stone.

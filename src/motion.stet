@@ -64,7 +64,7 @@ fn barrel_spot(game: Game, number: Size) -> Spot {
   // A barrel's spot is at the height that it floats at now.
   claim if game.places[number] is :bay(bay) {
     result.x == bay * bay_width
-      and result.y == game.barrels[number].base(game.berth(bay), bay == game.keeper)
+      and result.y == game.barrels[number].base(game.berth(bay), bay == game.whereabouts())
   }
 
   match game.places[number] {

@@ -87,7 +87,7 @@ spec fn is_stocked_from(stock: [Barrel?], barrels: [Barrel], places: [Place]) ->
 }
 
 // The keeper's bay, or one past the last if he has got out by the stairs.
-spec fn Game.whereabouts(self) -> Int {
+pub spec fn Game.whereabouts(self) -> Int {
   if @ending == :escaped { @bays.size } else { @keeper }
 }
 
