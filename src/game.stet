@@ -37,7 +37,7 @@ pub type Refusal =
 pub type Snag = rope | end_wall | too_shallow(Int) | too_tall(Int) | below_landing(Int)
 
 // `places[i]` is where `barrels[i]` is. The keeper stands on the barrel in his bay, or on its floor
-// if there's none.
+// if there's none. Once he has escaped, `keeper` is the bay that he left.
 pub type Game {
   pub readonly bays: List<Bay>,
   pub readonly mark: Height,
@@ -187,10 +187,10 @@ pub fn Game.top(self, bay: Size) -> Int {
 
   // Neither a barrel nor the keeper, who needs 3 hands to crouch in, is ever in the stone.
   claim if @places.has(:bay(bay)) { @bays[bay].floor + 7 <= result <= @bays[bay].roof }
-  claim if bay == @keeper { @bays[bay].floor <= result <= @bays[bay].roof - 3 }
+  claim if bay == @whereabouts() { @bays[bay].floor <= result <= @bays[bay].roof - 3 }
 
   number = @barrel_in(bay) else return @bays[bay].floor
-  @barrels[number].top(@berth(bay), is_ridden: bay == @keeper)
+  @barrels[number].top(@berth(bay), is_ridden: bay == @keeper and @ending != :escaped)
 }
 
 pub fn Game.feet(self) -> Int { @top(@keeper) }
