@@ -1,3 +1,5 @@
+import sim
+import tasks
 import ./barrel { Cargo }
 import ./crypt { Doorway, Room }
 
@@ -246,4 +248,19 @@ test "the barrel that he hops to the stairs from bobs back" {
   expect game.top(0) == 19
   game.act(:hop(:right))
   expect game.ending == :escaped and game.top(0) == 21
+}
+
+test "a plan is refused if a sill is below the floor on either side of it" {
+  sim.allow_panics(1)
+  floors = each([10, 0], [0, 10])
+  sill: Height = each(9, 10)
+  rooms = floors[..].map(floor => Room { floor, level: 14, bays: [loose(:empty)] })
+  doorway = Doorway { sill, arch: 35 }
+  is_accepted = tasks.isolated(() => {
+    Crypt { ..pool([none]), rooms, doorways: [doorway] }.bays().size == 3
+  }) catch _ {
+    false
+  }
+
+  expect is_accepted == (sill == 10)
 }
