@@ -161,6 +161,9 @@ pub fn Game.berth(self, bay: Size) -> Berth {
   claim result.floor == @bays[bay].floor and result.roof == @bays[bay].roof
   claim result.level == @flood.chambers[@bays[bay].chamber].level()
 
+  // Nothing floats on water that isn't there.
+  claim if @flood.chambers[@bays[bay].chamber].water == 0 { result.level <= result.floor }
+
   stone = @bays[bay]
   Berth { floor: stone.floor, roof: stone.roof, level: @flood.chambers[stone.chamber].level() }
 }
