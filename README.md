@@ -55,7 +55,7 @@ These hold in any crypt, and not just the five. They're about calls that return,
 
 ## What's checked at run time
 - Indexes and arithmetic that the compiler can't show to be safe.
-- That a crypt's plan makes sense: each room has room for a barrel with the keeper on it, its barrels can float, and he starts where he can crouch.
+- That a crypt's plan makes sense: each room has room for a barrel with the keeper on it, no sill is below a floor beside it, its barrels can float, and he starts where he can crouch.
 
 ## The code
 | File in src/ | What it has |

@@ -32,7 +32,9 @@ pub data Crypt {
   mark: Height,
   landing: Height,  // the foot of the stairs
   start: Size,      // the keeper's bay
-} where rooms.size == doorways.size + 1
+}
+  where rooms.size == doorways.size + 1
+    and every i, doorway in doorways { doorway.sill >= max(rooms[i].floor, rooms[i + 1].floor) }
 
 // A doorway is a bay too, and has the water of the chamber on its left.
 pub data Bay { floor: Height, roof: Height, chamber: Size, is_doorway: Bool = false }

@@ -36,6 +36,7 @@ spec fn left_by_the_barrels(before: Game, barrels: [Barrel]) -> Flood {
 
 spec fn is_part_of(bay: Bay, chambers: [Chamber], walls: [Wall]) -> Bool {
   bay.chamber < chambers.size
+    and bay.floor >= chambers[bay.chamber].floor
     and if bay.is_doorway {
       bay.chamber < walls.size and bay.floor == walls[bay.chamber].sill
     } else {
