@@ -64,6 +64,14 @@ test "the arrows look around while it's paused" {
   expect player.press(left.repeat(4)) == before
 }
 
+test "the first press of an arrow moves the picture, from either end of the crypt" {
+  var player = Player(4)
+  left_end = player.screen()
+  expect player.press(right) != left_end
+  right_end = player.press(right.repeat(12))
+  expect player.press(left) != right_end
+}
+
 test "the keys hop, cut, paddle and pull the stopper" {
   var player = Player(0)
   expect player.press("\r{right}")
