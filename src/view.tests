@@ -72,6 +72,26 @@ test "the first press of an arrow moves the picture, from either end of the cryp
   expect player.press(left) != right_end
 }
 
+test "an arrow moves the picture unless that end is in view, at any width" (
+  number: app.StageNumber,
+  extra_columns: u8,
+  looks: [Bool; 12],
+) {
+  var player = Player(number), far_looker = Player(number)
+  size = (80 + extra_columns % 120, 24)
+  player.session.resize(size)
+  far_looker.session.resize(size)
+  right_end = far_looker.press(right.repeat(12))
+  left_end = far_looker.press(left.repeat(12))
+
+  var before = player.screen()
+  for is_right in looks {
+    after = player.press(if is_right { right } else { left })
+    expect (after == before) == (before == if is_right { right_end } else { left_end })
+    before = after
+  }
+}
+
 test "the keys hop, cut, paddle and pull the stopper" {
   var player = Player(0)
   expect player.press("\r{right}")
