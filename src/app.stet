@@ -15,8 +15,8 @@ const lookahead = 2 * bay_width
 pub type Mode = menu | paused | playing | hurrying
 pub type StageNumber = Int where 0 <= it < stages.size
 
-// `focus` is the column of pixels that the screen is centered on. `best` has the best score
-// in each crypt that the keeper has got out of.
+// `focus` is the column of pixels that the screen is centered on, as far as the crypt's ends allow.
+// `best` has the best score in each crypt that the keeper has got out of.
 pub type App {
   pub readonly number: StageNumber,
   pub readonly game: Game,
@@ -92,9 +92,8 @@ pub fn App.toggle_hurry(edit self) {
   @mode = if @mode == :hurrying { :playing } else { :hurrying }
 }
 
-pub fn App.look(edit self, side: Side) {
-  @focus = (@focus + side.step * look_step).clamp(2 * look_step, motion.stairs_x(@game))
-}
+// `middle` is the column that's in the middle of the screen, which isn't `focus` near either end.
+pub fn App.look(edit self, side: Side, middle: Int) { @focus = middle + side.step * look_step }
 
 // Any action ends a hurry, even one that's refused.
 pub fn App.act(edit self, action: Action) {

@@ -67,6 +67,11 @@ pub fn paint(game: Game, motion: Motion, focus: Int, width: Size, height: Size) 
   picture
 }
 
+// The column that's in the middle of what `paint` shows.
+pub fn window_middle(game: Game, focus: Int, width: Size) -> Int {
+  window_start(focus, width, left_edge, right_edge(game)) + width / 2
+}
+
 fn window_start(focus: Int, size: Int, low: Int, high: Int) -> Int {
   if size >= high - low { return low - (size - (high - low)) / 2 }
   (focus - size / 2).clamp(low, high - size)

@@ -42,7 +42,7 @@ pub fn show(edit app: App, has_colors: Bool) {
   if app.game.ending is some(ending) {
     after_attempt(edit app, ending)
   } else if app.mode == :paused {
-    briefing(edit app)
+    ui.with_size(height: :fit, (columns, _) => briefing(edit app, columns))
   } else {
     play(edit app)
   }
@@ -95,14 +95,15 @@ fn menu(edit app: App) {
   })
 }
 
-fn briefing(edit app: App) {
+fn briefing(edit app: App, columns: Size) {
   ui.text(app.stage().briefing)
   verb = if app.game.ticks == 0 { "begin" } else { "resume" }
   ui.label("Paused.  Enter {verb}  ←→ look around  R restart  Q menu", style: title_style)
 
   if ui.is_pressed(:enter) or is_typed('p') { app.toggle_pause() }
-  if ui.is_pressed(:left) { app.look(:left) }
-  if ui.is_pressed(:right) { app.look(:right) }
+  middle = scene.window_middle(app.game, app.focus, columns)
+  if ui.is_pressed(:left) { app.look(:left, middle) }
+  if ui.is_pressed(:right) { app.look(:right, middle) }
 }
 
 fn play(edit app: App) {
