@@ -292,3 +292,20 @@ test "the menu shows a best score beside its own crypt only" {
   expect lines.any(line => line.contains("1. The Buttery 3 of 3"))
   expect lines.any(line => line.contains("2. The Low Arch -"))
 }
+
+test "an open barrel that's roped says so in full, at 80 columns" {
+  var player = Player(0)
+  _ = player.press("\r{right}{down}")
+  player.wait(20)
+  expect player.screen().contains("at 7. Roped down.")
+}
+
+test "a refusal is given in full while he's short of breath, at 80 columns" {
+  var player = Player(2)
+  _ = player.press("\r")
+  player.fill_to(5)
+  for key in ["d", "d", "d", right, right, up, right, right, up, left] { player.insist(key) }
+  while player.app.game.breath == full_breath { player.app.next_frame() }
+  screen = player.press("{up}d")
+  expect screen.contains("Breath oooooooooo The empty barrel ahead") and screen.contains("stairs.")
+}
