@@ -1,4 +1,7 @@
 // A Session runs the view with no terminal.
+import ./barrel { Barrel, Cargo }
+import ./crypt { Crypt, Room }
+import ./flood { Height }
 import ./walkthroughs { walkthroughs }
 
 const left = "\x1b[D"
@@ -308,4 +311,46 @@ test "a refusal is given in full while he's short of breath, at 80 columns" {
   while player.app.game.breath == full_breath { player.app.next_frame() }
   screen = player.press("{up}d")
   expect screen.contains("Breath oooooooooo The empty barrel ahead") and screen.contains("stairs.")
+}
+
+test "the line about his barrel fits in 80 columns, whatever the barrel" {
+  bays: List<Barrel?> = [Barrel(each(Cargo.all), rope: each(none, Height(20)))]
+  rooms: List<Room> = [Room { floor: 0, level: 20, bays }]
+  var game = Game(Crypt { rooms, doorways: [], spring: 0, mark: 30, landing: 30, start: 0 })
+  game.act(:stopper)
+  while game.barrel_in(game.keeper) is not none {
+    for _ in ["open", "plugged"] {
+      expect underfoot(game).char_count() <= 80
+      game.act(:stopper)
+    }
+
+    game.tick()
+  }
+}
+
+// The same refusal, about a given barrel, and missing by as much as anything can.
+fn at_its_longest(refusal: Refusal, barrel: Size) -> Refusal {
+  match refusal {
+    :over | :no_barrel | :no_rope | :no_footing | :no_headroom => refusal
+    :out_of_reach(_) => :out_of_reach(40)
+    :stuck(_, snag) => :stuck(barrel, match snag {
+      :rope | :end_wall => snag
+      :too_shallow(_) => :too_shallow(40)
+      :too_tall(_) => :too_tall(40)
+      :below_landing(_) => :below_landing(40)
+    })
+  }
+}
+
+test "any refusal fits in 80 columns beside the breath gauge" (refusal: Refusal) {
+  game = Game(stages[4].crypt)  // It has every cargo.
+  for barrel in 0..game.barrels.size {
+    expect "Breath oooooooooo {explanation(game, at_its_longest(refusal, barrel))}".char_count()
+      <= 80
+  }
+}
+
+test "no briefing or menu is cut short at 80 by 24" {
+  var player = Player(each(0..stages.size))
+  expect not player.screen().contains("…") and not player.press("q").contains("…")
 }
