@@ -159,7 +159,7 @@ fn underfoot(game: Game) -> Text {
   barrel = game.barrels[number]
   draft = barrel.draft(is_ridden: false)
   gauge = "█".repeat(draft) + "·".repeat(barrel_height - draft)
-  stopper = if barrel.is_open { "STOPPER OUT! It sinks at {barrel_height}." } else { "Plugged." }
+  stopper = if barrel.is_open { "STOPPER OUT! Sinks at {barrel_height}." } else { "Plugged." }
   rope = if barrel.rope is none { "" } else { " Roped down." }
   "Your {barrel.cargo.name} barrel draws [{gauge}] {hands(draft)}. {stopper}{rope}"
 }
@@ -186,6 +186,6 @@ fn snag_text(snag: Snag) -> Text {
     :end_wall => "is against the wall"
     :too_shallow(lack) => "needs the water {hands(lack)} deeper"
     :too_tall(excess) => "rides {hands(excess)} too high for the arch"
-    :below_landing(lack) => "floats {hands(lack)} too low to haul up the stairs"
+    :below_landing(lack) => "floats {hands(lack)} too low for the stairs"
   }
 }

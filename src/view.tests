@@ -265,10 +265,7 @@ test "each refusal says what's in the way, and by how much" {
     (:stuck(0, :end_wall), "Your barrel is against the wall."),
     (:stuck(1, :rope), "The empty barrel ahead is roped down."),
     (:stuck(0, :too_shallow(3)), "Your barrel needs the water 3 hands deeper."),
-    (
-      :stuck(2, :below_landing(1)),
-      "The ale barrel ahead floats 1 hand too low to haul up the stairs.",
-    ),
+    (:stuck(2, :below_landing(1)), "The ale barrel ahead floats 1 hand too low for the stairs."),
   ]
   for (refusal, words) in cases { expect explanation(game, refusal) == words }
 }
