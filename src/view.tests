@@ -112,6 +112,15 @@ test "a refusal says which barrel is stuck and by how much, for three seconds" {
   expect not player.screen().contains("too high")
 }
 
+test "a barrel that sinks under him isn't then said to be stuck ahead of him" {
+  var player = Player(0)
+  _ = player.press("\r{down}")
+  player.wait(70)
+  expect player.press("a").contains("Your barrel is against the wall.")
+  player.wait(20)
+  expect player.app.game.places[0] == :sunk(0) and not player.screen().contains("against the wall")
+}
+
 test "after drowning, Enter tries the same crypt again" {
   var player = Player(2)
   _ = player.press("\r{down}")
