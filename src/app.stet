@@ -30,6 +30,9 @@ pub type App {
   // An escape is never left out of the best scores.
   claim if @game.ending == :escaped { @best[@number] is some(best) and best >= @game.score() }
 
+  // A barrel that's pointed out as stuck is still there to be seen.
+  claim if @refusal is some(:stuck(number, _)) { @game.places.get(number) is some(:bay(_)) }
+
   // A best score changes only to a higher one, which he has just escaped that crypt with.
   claim every method {
     every number, was in old @best {

@@ -255,6 +255,7 @@ fn Game.fill_open_barrels(edit self) {
 pub fn Game.act(edit self, action: Action) {
   claim succeeds == (old self).allows(action)
   claim if succeeds { has_done(old self, self, action) } else { identical(self, old self) }
+  claim if fails :stuck(number, _) { @places.get(number) is some(:bay(_)) }
 
   // An action takes no time, and can't lose the attempt.
   claim @ticks == old @ticks and @breath == old @breath
