@@ -116,6 +116,7 @@ pub fn App.next_frame(edit self) {
   ticks = if @mode == :hurrying { 2 } else { @motion.frame % 2 }
   for _ in 0..ticks { @game.tick() }
   if @game.is_under_water() { @mode = :playing }
+  if @refusal is some(:stuck(number, _)) and @game.places[number] is not :bay(_) { @refusal = none }
 
   @motion.advance(@game)
   @focus += (@motion.keeper.x + lookahead - @focus) / 4
