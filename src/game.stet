@@ -54,6 +54,7 @@ pub type Game {
   // Every unit of water is in a chamber or a barrel, wherever that barrel has got to.
   claim @flood.total() + @barrels.sum(each => each.water)
     == @starting_water + @ticks * @flood.spring
+  claim every method { @starting_water == old @starting_water }
 
   // Water moves only into a barrel from the chamber around it, or as a tick of the flood moves it.
   claim every method {
