@@ -5,6 +5,8 @@
 - **How does a barrel travel?** The spec only has the keeper jump. Here he also paddles the barrel that he stands on, which shoves the ones ahead of it.
 - **What is "freeing" a barrel?** Here some barrels are roped to the floor, and rise when the rope is cut.
 - **Is the keeper worth a point?** "The barrels brought out along with the keeper" is read as: a point for each barrel, and none unless he gets out too.
+- **Should looking through the menu end an attempt?** Q keeps the attempt, but moving to another crypt drops it without asking, even if you move straight back. It could be kept until Enter starts another.
+- **May a moving figure overlap stone in the picture?** Figures glide in straight lines, so the keeper or a barrel can cut the corner of a sill, an arch or the landing, by about 16 pixels for up to a fifth of a second. An open barrel's spray is drawn over a low arch too. Play isn't affected. They could be steered around the stone, or painted behind it.
 
 ## Rules that must always hold
 1. No water disappears, and none appears but what the spring pours in. It's counted in whole units.
@@ -17,6 +19,7 @@
 
 ## Other rules
 - Barrels and the keeper push no water aside, and a doorway holds none of its own: it has the level of the chamber on its left.
+- A chamber's level is rounded down to whole hands, so one unit taken from still water can lower it by a hand. Barrels drink before water runs on, so a chamber that's spilling stays up to its sill.
 - Empty, cider, ale and wine barrels draw 1, 2, 3 and 4 hands. An open barrel takes one unit from its chamber in each tenth of a second, and 8 units sink it by a hand. Aground, it fills no higher than the water around it.
 - A barrel that comes to draw 7 hands breaks up on the floor. It keeps its water, is in nobody's way, and can't be brought out.
 - A rope or an arch holds a barrel below the height that it would float at, and the floor holds it above.
@@ -24,5 +27,6 @@
 - He needs room to crouch in a bay that he lands in or leaps over. Under an arch he can count on a barrel's dip, but only as far as the floor lets it sink.
 - He drowns after six seconds with his head under, and gets his breath back twice as fast. A hurry stops when his head goes under.
 - A line of barrels moves as one, or not at all. Paddling his own barrel up the stairs takes the keeper out too, and hopping out leaves it behind.
+- The reason for a refusal shows for three seconds, or until he acts or the barrel that it names sinks.
 - An attempt is lost when the water in the last chamber gets to the red mark.
 - Any crypt can be chosen from the start. Best scores last until the program ends, and nothing is saved.

@@ -28,8 +28,8 @@ These hold in any crypt, and not just the five. They're about calls that return,
 
 **The water**
 - The water in the chambers and the barrels, including those that have sunk or gone out, is always exactly what was there at first plus what the spring has poured.
-- Water runs from one side of a wall to the other only if the chamber that it leaves by is up to that wall's sill or grate. Apart from the spring's, no chamber gains water in any other way. How much runs, and that any does, is only tested.
-- What a barrel takes on comes out of the chamber that it's in.
+- Water runs from one side of a wall to the other only if the chamber that it leaves by is up to that wall's sill or grate. Apart from the spring's, no chamber gains water in any other way, even while barrels are filling. How much runs, and that any does, is only tested.
+- What a barrel takes on comes out of the chamber that it's in. A dry chamber has nothing to float on or to take, even in its doorway.
 
 **The barrels**
 - A barrel floats at a height that's set by the water's level, its contents and whether the keeper is on it. It's higher only if it's aground, and lower only if it's against the roof or its rope is taut. More water in it, or a rider, never lifts it.
@@ -50,12 +50,12 @@ These hold in any crypt, and not just the five. They're about calls that return,
 - That water does spill over sills and trickle through grates, and how fast.
 - That each crypt can be escaped with its par at two keys a second, both by the rules alone and from the keyboard.
 - Which reason is given for a refusal, and by how many hands it missed.
-- The picture. The spot that a barrel is drawn moving toward is proved to be at its floating height, but getting there and painting it are only tested. The proofs about stone don't cover a figure that's drawn between two bays.
+- The picture. The spot that a barrel is drawn moving toward is proved to be at its floating height, but getting there and painting it are only tested. A figure that's on its way from one bay to the next can be drawn over a corner of the stone.
 - The keys, the pace, the text on the screen, and the menu, including that it starts the crypt that it names.
 
 ## What's checked at run time
 - Indexes and arithmetic that the compiler can't show to be safe.
-- That a crypt's plan makes sense: each room has room for a barrel with the keeper on it, no sill is below a floor beside it, its barrels can float, and he starts where he can crouch.
+- That a crypt's plan makes sense: each room has room for a barrel with the keeper on it, every barrel can float, no sill is below a floor beside it, and he starts where he can crouch.
 
 ## The code
 | File in src/ | What it has |
