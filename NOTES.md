@@ -1,12 +1,7 @@
 # Notes
 
 ## Open questions about the spec
-- **Does the water wait for the player?** The spec doesn't say. It rises in real time, with keys to pause it and to hurry it.
-- **How does a barrel travel?** The spec only has the keeper jump. Here he also paddles the barrel that he stands on, which shoves the ones ahead of it.
-- **What is "freeing" a barrel?** Here some barrels are roped to the floor, and rise when the rope is cut.
-- **Is the keeper worth a point?** "The barrels brought out along with the keeper" is read as: a point for each barrel, and none unless he gets out too.
-- **Should looking through the menu end an attempt?** Q keeps the attempt, but moving to another crypt drops it without asking, even if you move straight back. It could be kept until Enter starts another.
-- **May a moving figure overlap stone in the picture?** Figures glide in straight lines, so the keeper or a barrel can cut the corner of a sill, an arch or the landing, by about 16 pixels for up to a fifth of a second. An open barrel's spray is drawn over a low arch too. Play isn't affected. They could be steered around the stone, or painted behind it.
+None.
 
 ## Rules that must always hold
 1. No water disappears, and none appears but what the spring pours in. It's counted in whole units.
@@ -18,6 +13,10 @@
 7. Every crypt can be escaped with its par of barrels, at a human pace.
 
 ## Other rules
+- The water rises in real time, with keys to pause it and to hurry it.
+- The keeper paddles the barrel that he stands on, which shoves the ones ahead of it.
+- Freeing a barrel is cutting the rope that ties it to the floor, so that it rises.
+- The keeper is worth no point himself.
 - Barrels and the keeper push no water aside, and a doorway holds none of its own: it has the level of the chamber on its left.
 - A chamber's level is rounded down to whole hands, so one unit taken from still water can lower it by a hand. Barrels drink before water runs on, so a chamber that's spilling stays up to its sill.
 - Empty, cider, ale and wine barrels draw 1, 2, 3 and 4 hands. An open barrel takes one unit from its chamber in each tenth of a second, and 8 units sink it by a hand. Aground, it fills no higher than the water around it.
