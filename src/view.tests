@@ -360,3 +360,24 @@ test "no briefing or menu is cut short at 80 by 24" {
   var player = Player(each(0..stages.size))
   expect not player.screen().contains("…") and not player.press("q").contains("…")
 }
+
+// Three seconds into The Buttery, on the empty barrel with its rope cut.
+fn partway_through() -> Player {
+  var player = Player(0)
+  _ = player.press("\r{right}{up}")
+  player.wait(60)
+  player
+}
+
+test "looking through the menu and coming back resumes the attempt" {
+  var player = partway_through()
+  flood = player.app.game.flood
+  _ = player.press("q{down}")
+  player.wait(200)
+  screen = player.press(each(up, down.repeat(4)) + "\r")
+  expect screen.contains("1. The Buttery") and screen.contains("Paused.  Enter resume")
+
+  game = player.app.game
+  expect game.barrel_in(game.keeper) == 1 and game.barrels[1].rope is none
+  expect game.flood == flood and game.ticks == 30
+}
