@@ -25,6 +25,7 @@ pub type App {
   pub readonly best: List<Int?>,
   pub readonly mode: Mode = :menu,
   pub readonly refusal: Refusal? = none,
+  pub readonly has_begun: Bool = false,
   refused_at: Size = 0,
 } where best.size == stages.size
   // An escape is never left out of the best scores.
@@ -37,6 +38,17 @@ pub type App {
   claim every method {
     every number, was in old @best {
       @best[number] == was or (number == @number and is_a_record(@game, was, @best[number]))
+    }
+  }
+
+  // Nothing that opens the menu or stays in it changes an attempt that's under way, or a best
+  // score.
+  claim every pub method {
+    if @mode == :menu {
+      @best == old @best
+        and if (old self).is_under_way() {
+          @is_under_way() and @number == old @number and identical(@game, old @game)
+        }
     }
   }
 
@@ -66,6 +78,8 @@ pub fn App.stage(self) -> read Stage { stages[@number] }
 
 pub fn App.total_score(self) -> Int { @best.sum(score => score else 0) }
 
+pub fn App.is_under_way(self) -> Bool { @has_begun and @game.ending is none }
+
 fn App.enter(edit self, number: StageNumber, mode: Mode) {
   self = App { ..App(number), best: @best, mode }
 }
@@ -87,7 +101,9 @@ pub fn App.carry_on(edit self) {
   if StageNumber.of(@number + 1) is some(next) { @enter(next, :paused) } else { @open_menu() }
 }
 
+// An attempt starts out paused, so this is also how it's begun.
 pub fn App.toggle_pause(edit self) {
+  @has_begun = true
   @mode = if @mode == :paused { :playing } else { :paused }
 }
 

@@ -381,3 +381,44 @@ test "looking through the menu and coming back resumes the attempt" {
   expect game.barrel_in(game.keeper) == 1 and game.barrels[1].rope is none
   expect game.flood == flood and game.ticks == 30
 }
+
+// Each is a key, and then a number of frames to wait.
+type Moves = List<(u8, u8)> where it.size <= 8
+
+// Begins a crypt, and makes the moves. They're over too soon for the attempt to be lost.
+fn after_moves(number: app.StageNumber, moves: Moves) -> Player {
+  keys = [left, right, up, down, "a", "d", "f", "p"]
+  var player = Player(number)
+  _ = player.press("\r")
+  for (choice, frames) in moves {
+    _ = player.press(keys[choice % keys.size])
+    for _ in 0..frames % 4 { player.app.next_frame() }
+  }
+
+  player
+}
+
+test "after any look through the menu, his own crypt is as he left it, and any other is new" (
+  number: app.StageNumber,
+  moves: Moves,
+  looks: [Bool; 6],
+) {
+  var player = after_moves(number, moves)
+  if player.app.mode != :paused { _ = player.press("p") }
+  left_as = player.app
+  screen = player.screen()
+
+  var highlighted: Int = number
+  _ = player.press("q")
+  for is_down in looks {
+    _ = player.press(if is_down { down } else { up })
+    highlighted = (highlighted + if is_down { 1 } else { 4 }) % 5
+    player.wait(1)
+  }
+
+  if highlighted == number {
+    expect player.press("\r") == screen and player.app == left_as
+  } else {
+    expect player.press("\r").contains("Enter begin") and player.app == Player(highlighted).app
+  }
+}
