@@ -11,6 +11,7 @@ None.
 5. Nothing passes through stone, and no barrel passes through another.
 6. My score is the barrels that I brought out, and nothing if I didn't get out myself.
 7. Every crypt can be escaped with its par of barrels, at a human pace.
+8. Moving through the menu never changes my attempt or my best scores.
 
 ## Other rules
 - The water rises in real time, with keys to pause it and to hurry it.
@@ -28,4 +29,7 @@ None.
 - A line of barrels moves as one, or not at all. Paddling his own barrel up the stairs takes the keeper out too, and hopping out leaves it behind.
 - The reason for a refusal shows for three seconds, or until he acts or the barrel that it names sinks.
 - An attempt is lost when the water in the last chamber gets to the red mark.
+- An attempt is under way from when it's begun until it's over or restarted, and only one is kept. The menu marks its crypt, and says whether Enter will resume it or drop it.
+- Enter on that crypt returns to the attempt, paused and exactly as it was left. Enter on another drops it, with no score, and opens that crypt afresh.
+- The header and the picture behind the menu show the highlighted crypt.
 - Any crypt can be chosen from the start. Best scores last until the program ends, and nothing is saved.

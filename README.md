@@ -16,7 +16,7 @@ It's made for 80 columns by 24 rows or more, with 256 colors or more. With fewer
 | F | Hurry the water, until you next act |
 | P | Pause. The arrows then look around |
 | R | Start this crypt again |
-| Q | Go to the menu, and from there quit |
+| Q | Go to the menu, and from there quit. Your attempt is kept until you press Enter on another crypt |
 
 Heights are in hands, and a hand is one pixel, or half a row. A barrel is 7 hands tall, and dips 2 under the keeper, who needs 3 to crouch in and can hop up 4. It can be paddled up the stairs once its top, with nobody on it, would be level with the lowest one.
 
@@ -46,12 +46,16 @@ These hold in any crypt, and not just the five. They're about calls that return,
 - The score is the number of barrels that are out if the keeper escaped, and otherwise 0.
 - A crypt's best score changes only to a higher one that he has just escaped with, and no escape is left out of it. Showing the scores is only tested.
 
+**The menu**
+- Opening the menu or moving through it changes no best score, and no attempt that's under way.
+- Leaving it by that attempt's crypt changes nothing but to pause the game. Leaving it by another opens that one, not yet begun.
+
 ## What's only tested
 - That water does spill over sills and trickle through grates, and how fast.
 - That each crypt can be escaped with its par at two keys a second, both by the rules alone and from the keyboard.
 - Which reason is given for a refusal, and by how many hands it missed.
 - The picture. The spot that a barrel is drawn moving toward is proved to be at its floating height, but getting there and painting it are only tested. A figure that's on its way from one bay to the next can be drawn over a corner of the stone.
-- The keys, the pace, the text on the screen, and the menu, including that it starts the crypt that it names.
+- The keys, the pace, the text on the screen, and what the menu shows, including that it starts the crypt that it names.
 
 ## What's checked at run time
 - Indexes and arithmetic that the compiler can't show to be safe.

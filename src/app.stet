@@ -15,10 +15,13 @@ const lookahead = 2 * bay_width
 pub type Mode = menu | paused | playing | hurrying
 pub type StageNumber = Int where 0 <= it < stages.size
 
+// `game` is in crypt `number`. That's also the `highlighted` one, unless the menu has moved away
+// from an attempt that's under way.
 // `focus` is the column of pixels that the screen is centered on, as far as the crypt's ends allow.
 // `best` has the best score in each crypt that the keeper has got out of.
 pub type App {
   pub readonly number: StageNumber,
+  pub readonly highlighted: StageNumber,
   pub readonly game: Game,
   pub readonly motion: Motion,
   pub readonly focus: Int,
@@ -67,6 +70,7 @@ pub fn App.new(number: StageNumber = 0) -> App {
   motion = Motion(game)
   App {
     number,
+    highlighted: number,
     focus: motion.keeper.x + lookahead,
     game,
     motion,
@@ -86,14 +90,30 @@ fn App.enter(edit self, number: StageNumber, mode: Mode) {
 
 pub fn App.restart(edit self) { @enter(@number, :paused) }
 
-// An attempt that's under way is kept until another crypt is selected.
 pub fn App.open_menu(edit self) {
   if @game.ending is none { @mode = :menu } else { @enter(@number, :menu) }
 }
 
-pub fn App.close_menu(edit self) { @mode = :paused }
+// An attempt that's under way is kept until another crypt is opened here.
+pub fn App.close_menu(edit self) {
+  claim @number == old @highlighted and @mode == :paused and @best == old @best
+  claim if @number == old @number {
+    identical(self, App { ..old self, mode: :paused })
+  } else {
+    @game.ticks == 0 and not @has_begun
+  }
 
-pub fn App.select(edit self, step: Int) { @enter((@number + step).floor_mod(stages.size), :menu) }
+  if @highlighted == @number { @mode = :paused } else { @enter(@highlighted, :paused) }
+}
+
+pub fn App.select(edit self, step: Int) {
+  claim if (old self).is_under_way() {
+    identical(self, App { ..old self, highlighted: @highlighted })
+  }
+
+  @highlighted = (@highlighted + step).floor_mod(stages.size)
+  if not @is_under_way() { @enter(@highlighted, :menu) }
+}
 
 // After an attempt, goes on to the next crypt if he got out, or else tries this one again.
 pub fn App.carry_on(edit self) {

@@ -27,15 +27,11 @@ const action_keys: List<(Key, Action)> = [
 ]
 
 pub fn show(edit app: App, has_colors: Bool) {
-  header(app)
-  ui.canvas((edit frame) => {
-    var picture = scene.paint(app.game, app.motion, app.focus, frame.columns, frame.rows * 2)
-    if app.refusal is some(:stuck(number, _)) and app.motion.frame / 5 % 2 == 0 {
-      scene.point_out(edit picture, app.motion.barrels[number])
-    }
-
-    picture.show(edit frame, has_colors)
-  })
+  if app.highlighted == app.number {
+    show_crypt(app, has_colors)
+  } else {
+    show_crypt(App(app.highlighted), has_colors)
+  }
 
   if app.mode == :menu { return menu(edit app) }
 
@@ -54,6 +50,18 @@ pub fn show(edit app: App, has_colors: Bool) {
 
 fn is_typed(letter: Char) -> Bool {
   ui.is_pressed(:char(letter)) or ui.is_pressed(:char(letter.upper_ascii()))
+}
+
+fn show_crypt(app: App, has_colors: Bool) {
+  header(app)
+  ui.canvas((edit frame) => {
+    var picture = scene.paint(app.game, app.motion, app.focus, frame.columns, frame.rows * 2)
+    if app.refusal is some(:stuck(number, _)) and app.motion.frame / 5 % 2 == 0 {
+      scene.point_out(edit picture, app.motion.barrels[number])
+    }
+
+    picture.show(edit frame, has_colors)
+  })
 }
 
 fn header(app: App) {
@@ -77,7 +85,8 @@ fn menu(edit app: App) {
       for number, stage in stages {
         result = if app.best[number] is some(score) { "{score} of {stage.par}" } else { "-" }
         line = " {number + 1}. {stage.name.pad_end(20)} {result.pad_start(7)} "
-        ui.label(line, style: Style { reverse: number == app.number }, align: :center)
+        style = Style { reverse: number == app.highlighted }
+        ui.label(line + attempt_mark(app, number), style, align: :center)
       }
     })
 
@@ -86,6 +95,7 @@ fn menu(edit app: App) {
       style: title_style,
       align: :center,
     )
+    if app.is_under_way() { fate_of_attempt(app) }
     ui.label("↑↓ choose  Enter play  Q quit", style: help_style, align: :center)
 
     if ui.is_pressed(:up) { app.select(-1) }
@@ -95,9 +105,26 @@ fn menu(edit app: App) {
   })
 }
 
+// The other crypts get spaces of the same width, which keeps the list lined up.
+fn attempt_mark(app: App, number: Size) -> Text {
+  if not app.is_under_way() { return "" }
+  mark = " under way "
+  if number == app.number { mark } else { " ".repeat(mark.size) }
+}
+
+fn fate_of_attempt(app: App) {
+  (verb, style) = if app.highlighted == app.number {
+    ("resumes", Style {})
+  } else {
+    ("drops", alarm_style)
+  }
+
+  ui.label("Enter {verb} your attempt at {app.stage().name}.", style, align: :center)
+}
+
 fn briefing(edit app: App, columns: Size) {
   ui.text(app.stage().briefing)
-  verb = if app.game.ticks == 0 { "begin" } else { "resume" }
+  verb = if app.has_begun { "resume" } else { "begin" }
   ui.label("Paused.  Enter {verb}  ←→ look around  R restart  Q menu", style: title_style)
 
   if ui.is_pressed(:enter) or is_typed('p') { app.toggle_pause() }

@@ -18,12 +18,12 @@ fn Player.new(number: app.StageNumber) -> Player {
   player
 }
 
-fn Player.screen(edit self) -> Text {
+fn Player.frame(edit self) -> tui.Frame {
   edit shown = @app
-  @session
-    .render((edit provider) => with ui.View = edit provider { show(edit shown, false) })
-    .text()
+  @session.render((edit provider) => with ui.View = edit provider { show(edit shown, false) })
 }
+
+fn Player.screen(edit self) -> Text { @frame().text() }
 
 // Returns the screen after the keys.
 fn Player.press(edit self, keys: Str) -> Text {
@@ -380,6 +380,76 @@ test "looking through the menu and coming back resumes the attempt" {
   game = player.app.game
   expect game.barrel_in(game.keeper) == 1 and game.barrels[1].rope is none
   expect game.flood == flood and game.ticks == 30
+}
+
+// The crypts that the menu marks as having an attempt under way.
+fn marked(screen: Str) -> List<Text> {
+  lines = screen.lines().filter(line => line.contains("under way"))
+  stages.map(stage => stage.name).filter(name => lines.any(line => line.contains(name)))
+}
+
+test "the menu marks an attempt, and says that Enter on another crypt drops it" {
+  var player = partway_through()
+  on_it = player.press("q")
+  expect marked(on_it) == ["The Buttery"]
+  expect on_it.contains("Enter resumes your attempt at The Buttery.")
+
+  off_it = player.press(down)
+  expect marked(off_it) == ["The Buttery"]
+  expect off_it.contains("Enter drops your attempt at The Buttery.")
+
+  expect marked(player.press("\rq")) == []
+  expect player.press("{up}\r").contains("Enter begin") and player.app == Player(0).app
+  expect player.app.best[0] is none
+}
+
+test "an attempt that's over isn't marked or resumed, and its score is kept" {
+  var player = Player(0)
+  _ = player.press("\r{right}{up}{left}")
+  player.paddle_out()
+  screen = player.press("q")
+  expect marked(screen) == [] and not screen.contains("your attempt")
+  expect player.press("{down}{up}\r").contains("Enter begin")
+  expect player.app.game == Game(stages[0].crypt) and player.press("q").contains("3 of 3")
+}
+
+test "an attempt is under way once it's begun, even before a tick, and until it's restarted" {
+  var player = Player(0)
+  expect marked(player.press("{right}q")) == []
+  expect marked(player.press("\r" + each("\r", "p") + "q")) == ["The Buttery"]
+  expect player.press("{down}{up}\r").contains("Enter resume")
+  expect marked(player.press("rq")) == []
+}
+
+test "the header and the picture behind the menu show the highlighted crypt" {
+  (number, steps) = (each(0..stages.size), each(1..stages.size))
+  var player = Player(number), idler = Player((number + steps) % stages.size)
+  _ = player.press("\rd")
+  player.wait(4)
+  playing = player.screen()
+  expect behind_the_menu(player.press("q")) == behind_the_menu(playing)
+  expect behind_the_menu(player.press(down.repeat(steps))) == behind_the_menu(idler.press("q"))
+}
+
+// The header, and the strip of the picture that's to the left of the menu.
+fn behind_the_menu(screen: Str) -> List<List<Char>> {
+  lines = screen.lines().map(line => line.pad_end(80).char_list())
+  [lines[0]] + lines[1..21].map(line => copy line[..9])
+}
+
+test "the menu is whole at 80 by 24 with an attempt under way, and highlights one crypt" {
+  (number, steps) = (each(0..stages.size), each(0..stages.size))
+  var player = Player(number)
+  screen = player.press("\rq" + down.repeat(steps))
+  expect not screen.contains("…") and screen.contains("Q quit")
+  expect marked(screen) == [stages[number].name]
+
+  verb = if steps == 0 { "resumes" } else { "drops" }
+  expect screen.contains("Enter {verb} your attempt at {stages[number].name}.")
+  highlight = ui.highlighted_text(player.frame())
+  for other, stage in stages {
+    expect highlight.contains(stage.name) == (other == (number + steps) % stages.size)
+  }
 }
 
 // Each is a key, and then a number of frames to wait.
