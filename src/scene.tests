@@ -1,4 +1,5 @@
 import extra/tui { Frame }
+import ./app { App }
 import ./crypt { Crypt, Doorway, Room }
 import ./crypts { stages }
 import ./flood
@@ -163,4 +164,98 @@ test "the water is drawn at its level all along every crypt" {
     top_row = glyphs.find_where(glyph => glyph is '~' | '_') else panic("it's drawn dry")
     expect 40 - 2 * top_row - Int(glyphs[top_row] == '_') == level
   }
+}
+
+// The stone of the bays and the stairs. A grate is a hole in it.
+fn is_stone(game: Game, x: Int, y: Int) -> Bool {
+  if x >= 7 * game.bays.size { return y < stairs_height(game, x) or y >= 39 }
+  bay = game.bays[x / 7]
+  is_grate = bay.is_doorway and game.flood.walls[bay.chamber].grate == y
+  not is_grate and (y < bay.floor or y >= bay.roof)
+}
+
+// A picture from floor to roof in plain characters, by row from the top and then by column.
+fn glyphs_of(picture: Picture) -> List<List<Char>> {
+  var frame = Frame((picture.width, 20))
+  picture.show(edit frame, has_colors: false)
+  frame.text().lines().map(line => line.pad_end(picture.width).char_list())
+}
+
+// Whether a glyph shows a figure in its half that's at height y.
+fn shows_a_figure(glyph: Char, y: Int) -> Bool {
+  glyph == '█' or glyph == if y % 2 == 0 { '▄' } else { '▀' }
+}
+
+// The pixels that the keeper would cover if there were nothing else in the picture.
+fn keeper_pixels(game: Game, motion: Motion) -> List<Spot> {
+  var picture = Picture(motion.keeper.x, 0, 6, 40, (_, _) => Pixel { color: earth, matter: :air })
+  paint_keeper(edit picture, game, motion)
+  var pixels = List<Spot>()
+  glyphs = glyphs_of(picture)
+  for y in 0..glyphs.size * 2 {
+    height = 39 - y
+    for column, glyph in glyphs[y / 2] {
+      if shows_a_figure(glyph, height) { pixels.push(Spot { x: picture.left + column, y: height }) }
+    }
+  }
+
+  pixels
+}
+
+fn drawn_height(game: Game, motion: Motion) -> Int {
+  pixels = keeper_pixels(game, motion)
+  pixels[0].y - pixels[pixels.size - 1].y + 1
+}
+
+// Paints an 80-column frame, with a rim around the barrel that's `stuck`. Expects all of the stone
+// in it to show as stone, and all of the keeper to be seen.
+fn check_frame(game: Game, motion: Motion, focus: Int, stuck: Size?) {
+  var picture = paint(game, motion, focus, 80, 40)
+  if stuck is some(number) { point_out(edit picture, motion.barrels[number]) }
+  glyphs = glyphs_of(picture)
+
+  var covered = List<Spot>()
+  for x in max(picture.left, 0)..min(picture.left + 80, right_edge(game)) {
+    for y in 0..40 {
+      if not is_stone(game, x, y) { continue }
+
+      // A cell that's half stone shows the figure in its other half, if there's one.
+      stone_glyphs = if y % 2 == 0 { ['#', '=', '▀'] } else { ['#', '"', '▄'] }
+      if not stone_glyphs.has(glyphs[(39 - y) / 2][x - picture.left]) {
+        covered.push(Spot { x, y })
+      }
+    }
+  }
+
+  expect covered == []
+  for pixel in keeper_pixels(game, motion) {
+    expect shows_a_figure(glyphs[(39 - pixel.y) / 2][pixel.x - picture.left], pixel.y)
+  }
+}
+
+fn App.check(self) {
+  stuck = if @refusal is some(:stuck(number, _)) { number } else { none }
+  check_frame(@game, @motion, @focus, stuck)
+}
+
+test "he stays crouched, and out of the stone, until he's clear of The Well's arch" {
+  var app = App(2)
+  app.act(:stopper)
+  while app.game.barrels[0].draft(is_ridden: false) < 5 { app.next_frame() }
+  for action in [Action.stopper, :paddle(:right), :paddle(:right), :paddle(:right)] {
+    app.act(action)
+    for _ in 0..10 { app.next_frame() }
+  }
+
+  // The arch is in bay 7, and the wine barrel is in bay 8.
+  expect app.game.keeper == 7
+  app.act(:hop(:right))
+  for _ in 0..10 {
+    app.check()
+    if app.motion.keeper.x < 8 * 7 { expect drawn_height(app.game, app.motion) < 6 }
+    app.next_frame()
+  }
+
+  expect drawn_height(app.game, app.motion) == 6 and app.game.barrel_in(8) == 1
+  expect app.motion.keeper == Spot { x: 8 * 7, y: app.game.top(8) }
 }
