@@ -33,6 +33,12 @@ pub type Picture {
   pub readonly height: Size,
   pixels: List<Pixel>,
 }
+  // Nothing is ever painted over stone.
+  claim every method {
+    @pixels.size == (old @pixels).size and every i, was in old @pixels {
+      if was.matter == :stone { @pixels[i] == was }
+    }
+  }
 
 pub fn Picture.new(
   left: Int,

@@ -1,9 +1,11 @@
+import random
 import extra/tui { Frame }
 import ./app { App }
 import ./crypt { Crypt, Doorway, Room }
 import ./crypts { stages }
 import ./flood
 import ./game { Action }
+import ./walkthroughs { walkthroughs }
 
 fn plain_lines(game: Game, focus: Int, columns: Int, rows: Int) -> List<Text> {
   var frame = Frame((columns, rows))
@@ -258,4 +260,97 @@ test "he stays crouched, and out of the stone, until he's clear of The Well's ar
 
   expect drawn_height(app.game, app.motion) == 6 and app.game.barrel_in(8) == 1
   expect app.motion.keeper == Spot { x: 8 * 7, y: app.game.top(8) }
+}
+
+// Shows the next frame.
+fn App.watch(edit self) {
+  @next_frame()
+  @check()
+}
+
+// Presses a key twice a second, until it works.
+fn App.insist(edit self, action: Action) {
+  while @game.ending is none {
+    for _ in 0..10 { @watch() }
+    @act(action)
+    @check()
+    if @refusal is none { return }
+  }
+}
+
+fn App.fill_to(edit self, draft: Int) {
+  number = @game.barrel_in(@game.keeper) else panic("he isn't on a barrel")
+  @insist(:stopper)
+  while @game.ending is none and @game.barrels[number].draft(is_ridden: false) < draft { @watch() }
+  @insist(:stopper)
+}
+
+test "every frame of a walkthrough shows all of the stone, and all of the keeper" {
+  set_time_limit(120s)
+  number = each(0..stages.size)
+  var app = App(number)
+  app.toggle_pause()
+  for key in walkthroughs[number].chars {
+    match key {
+      '<' => app.insist(:hop(:left))
+      '>' => app.insist(:hop(:right))
+      'a' => app.insist(:paddle(:left))
+      'd' => app.insist(:paddle(:right))
+      '^' => app.insist(:cut_rope)
+      else => app.fill_to(key.to_digit(10) else panic("that's not a key"))
+    }
+  }
+
+  for _ in 0..30 { app.watch() }
+  expect app.game.score() == stages[number].par and app.motion.keeper == door(app.game)
+}
+
+fn any_barrel(edit rng: random.Rng) -> Barrel {
+  Barrel(Cargo.all[rng.below(4)], rope: if rng.below(5) == 0 { rng.below(6) } else { none })
+}
+
+// Two small rooms at any levels, with a sill and an arch that are likely to be a tight fit.
+fn any_crypt(edit rng: random.Rng) -> Crypt {
+  level = 6 + rng.below(14)
+  far_level = if rng.below(2) == 0 { level } else { 2 + rng.below(20) }
+  rooms: List<Room> = [
+    Room { floor: 2, level, bays: [any_barrel(edit rng), any_barrel(edit rng)] },
+    Room { floor: 1, level: far_level, bays: [any_barrel(edit rng), none] },
+  ]
+
+  sill = max(level + 4 - rng.below(16), 2)
+  arch = max(level + 2 + rng.below(10), sill + 3)
+  doorway = Doorway { sill, arch, grate: if sill > 4 { sill - 2 } else { none } }
+  landing = far_level + 2 + rng.below(6)
+  Crypt { rooms, doorways: [doorway], spring: rng.below(3), mark: 28, landing, start: rng.below(2) }
+}
+
+// Whether any column of a figure is in the doorway of `any_crypt`, which is bay 2.
+fn is_under_the_arch(spot: Spot) -> Bool { spot.x + 5 >= 14 and spot.x < 21 }
+
+test "at any pace, no stone is covered, and he's seen whole and crouches right through an arch" (
+  seed: u32,
+) {
+  set_time_limit(120s)
+  actions = [Action.hop(:right), :paddle(:right), :hop(:left), :paddle(:left), :stopper, :cut_rope]
+  var rng = random.new(seed), game = Game(any_crypt(edit rng))
+  var motion = Motion(game)
+  for _ in 0..16 {
+    // The earlier actions are the likelier, so that he tends to get through.
+    game.act(actions[min(rng.below(6), rng.below(6))]) catch _ { continue }
+    check_frame(game, motion, 0, stuck: none)
+
+    for _ in 0..rng.below(6) {
+      last_height = drawn_height(game, motion)
+      game.tick()
+      motion.advance(game)
+      check_frame(game, motion, 0, stuck: rng.below(3))
+
+      // On his way in he's already as low as he'll have to be, and on his way out he's no taller.
+      if is_under_the_arch(motion.keeper) {
+        height = drawn_height(game, motion)
+        expect height <= if game.keeper == 2 { game.head() - game.feet() } else { last_height }
+      }
+    }
+  }
 }
