@@ -12,6 +12,7 @@ None.
 6. My score is the barrels that I brought out, and nothing if I didn't get out myself.
 7. Every crypt can be escaped with its par of barrels, at a human pace.
 8. Moving through the menu never changes my attempt or my best scores.
+9. Nothing that moves is ever drawn over stone.
 
 ## Other rules
 - The water rises in real time, with keys to pause it and to hurry it.
@@ -28,6 +29,7 @@ None.
 - He drowns after six seconds with his head under, and gets his breath back twice as fast. A hurry stops when his head goes under.
 - A line of barrels moves as one, or not at all. Paddling his own barrel up the stairs takes the keeper out too, and hopping out leaves it behind.
 - The reason for a refusal shows for three seconds, or until he acts or the barrel that it names sinks.
+- The keeper and the barrels are steered around the stone, and it hides a barrel's spray. So the stone never hides the keeper, and he stays crouched while any part of him is under a low arch.
 - An attempt is lost when the water in the last chamber gets to the red mark.
 - An attempt is under way from when it's begun until it's over or restarted, and only one is kept. The menu marks its crypt, and says whether Enter will resume it or drop it.
 - Enter on that crypt returns to the attempt, paused and exactly as it was left. Enter on another drops it, with no score, and opens that crypt afresh.

@@ -50,11 +50,15 @@ These hold in any crypt, and not just the five. They're about calls that return,
 - Opening the menu or moving through it changes no best score, and no attempt that's under way.
 - Leaving it by that attempt's crypt changes nothing but to pause the game. Leaving it by another opens that one, not yet begun.
 
+**The picture**
+- Nothing is painted over a pixel that has been painted as stone. That the stone is painted first, and in the right places, is only tested.
+- The spot that a barrel is drawn moving toward is at its floating height.
+
 ## What's only tested
 - That water does spill over sills and trickle through grates, and how fast.
 - That each crypt can be escaped with its par at two keys a second, both by the rules alone and from the keyboard.
 - Which reason is given for a refusal, and by how many hands it missed.
-- The picture. The spot that a barrel is drawn moving toward is proved to be at its floating height, but getting there and painting it are only tested. A figure that's on its way from one bay to the next can be drawn over a corner of the stone.
+- The rest of the picture: that figures get to their spots, that the stone never hides the keeper, and that he stays crouched until he's clear of an arch.
 - The keys, the pace, the text on the screen, and what the menu shows, including that it starts the crypt that it names.
 
 ## What's checked at run time

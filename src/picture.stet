@@ -56,9 +56,10 @@ fn Picture.index(self, x: Int, y: Int) -> Int? {
   if 0 <= column < @width and 0 <= row < @height { row * @width + column } else { none }
 }
 
-// Anything outside the window is left out.
+// Anything outside the window is left out, and stone hides whatever is put behind it.
 pub fn Picture.put(edit self, x: Int, y: Int, color: Rgb, matter: Matter) {
-  if @index(x, y) is some(i) { @pixels[i] = Pixel { color, matter } }
+  i = @index(x, y) else return
+  if @pixels[i].matter != :stone { @pixels[i] = Pixel { color, matter } }
 }
 
 // Puts a pixel under water. Stone stays as it is, and anything else shows through.

@@ -87,6 +87,13 @@ fn is_open(game: Game, x: Int, y: Int) -> Bool {
   stairs_x(game) <= x < door(game).x + door_width and stairs_height(game, x) <= y < vault
 }
 
+// Stone can't be painted over, so it leaves holes for the spring's spout and the grates.
+fn is_hole(game: Game, x: Int, y: Int) -> Bool {
+  bay = bay_at(game, x) else return (x, y) == (gutter_x - 1, spring_height)
+  stone = game.bays[bay]
+  stone.is_doorway and game.flood.walls[stone.chamber].grate == y
+}
+
 fn backdrop(game: Game, keeper: Spot, x: Int, y: Int) -> Pixel {
   if not (left_edge <= x < right_edge(game) and 0 <= y <= vault) {
     return Pixel { color: earth, matter: :air }
@@ -96,6 +103,7 @@ fn backdrop(game: Game, keeper: Spot, x: Int, y: Int) -> Pixel {
   (across, up) = (x - keeper.x - 3, y - keeper.y - 3)
   glow = if game.ending == :drowned { 0 } else { max(18 - (across * across + up * up).isqrt(), 0) }
   if not is_open(game, x, y) {
+    if is_hole(game, x, y) { return Pixel { color: earth, matter: :air } }
     is_edge = is_open(game, x, y + 1) or is_open(game, x, y - 1)
     stone = if is_edge { rgb(0xa8a294) } else { masonry(x, y) }
     return Pixel { color: stone.mixed(lamplight, glow), matter: :stone }
@@ -183,12 +191,11 @@ pub fn point_out(edit picture: Picture, spot: Spot) {
 
 fn paint_keeper(edit picture: Picture, game: Game, motion: Motion) {
   spot = motion.keeper
-  height = if game.ending == :escaped { 6 } else { game.head() - game.feet() }
   leap = min(motion.leap(game), game.bays[game.keeper].roof - game.head())
   picture.stamp(
     spot.x,
     spot.y + leap,
-    keeper_sprite(height),
+    keeper_sprite(motion.stature),
     is_mirrored: motion.faces_left,
     keeper_color,
   )

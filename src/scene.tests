@@ -4,7 +4,7 @@ import ./app { App }
 import ./crypt { Crypt, Doorway, Room }
 import ./crypts { stages }
 import ./flood
-import ./game { Action }
+import ./game { Action, hop_height }
 import ./walkthroughs { walkthroughs }
 
 fn plain_lines(game: Game, focus: Int, columns: Int, rows: Int) -> List<Text> {
@@ -352,5 +352,68 @@ test "at any pace, no stone is covered, and he's seen whole and crouches right t
         expect height <= if game.keeper == 2 { game.head() - game.feet() } else { last_height }
       }
     }
+  }
+}
+
+// Returns how tall he's drawn in each frame that has part of him in the doorway in bay 1.
+fn heights_in_doorway(take game: Game, action: Action) -> List<Int> {
+  var motion = Motion(game), heights = List<Int>()
+  game.act(action)
+  for _ in 0..12 {
+    motion.advance(game)
+    check_frame(game, motion, 0, stuck: none)
+    if 7 - 5 <= motion.keeper.x < 14 { heights.push(drawn_height(game, motion)) }
+  }
+
+  heights
+}
+
+// Two rooms of one bay, with water at 15 and a barrel in each. He's on the one on the left.
+fn two_cells(near: Barrel, doorway: Doorway, far: Barrel) -> Game {
+  rooms = [near, far][..].map(barrel => Room { floor: 1, level: 15, bays: [barrel] })
+  Game(Crypt { rooms, doorways: [doorway], spring: 0, mark: 30, landing: 23, start: 0 })
+}
+
+test "he ducks under an arch that he hops to from above it, or from far below" {
+  high = two_cells(Barrel(:empty), Doorway { sill: 13, arch: 17 }, Barrel(:empty))
+  expect heights_in_doorway(high, :hop(:right)).first_items(4) == [3, 3, 3, 4]
+
+  low = two_cells(Barrel(:ale, rope: 1), Doorway { sill: 13, arch: 16 }, Barrel(:empty))
+  expect heights_in_doorway(low, :hop(:right)) == List.filled(12, 3)
+}
+
+test "he doesn't sink through the sill, or stand up, as he dives from under an arch" {
+  var game = two_cells(Barrel(:wine), Doorway { sill: 14, arch: 18 }, Barrel(:ale, rope: 0))
+  game.act(:hop(:right))
+  expect heights_in_doorway(game, :hop(:right)) == [4, 4, 4]
+}
+
+test "he's seen whole as he hops up to the landing" {
+  var game = two_cells(Barrel(:empty), Doorway { sill: 2, arch: 30 }, Barrel(:empty))
+  game.act(:hop(:right))
+  expect game.landing - game.feet() == hop_height
+  expect heights_in_doorway(game, :hop(:right)) == []
+}
+
+test "he stays on top of a barrel that he paddles off a sill into a dry room" {
+  var game = walled(Doorway { sill: 4, arch: 16 }, 2)
+  game.act(:paddle(:right))
+  var motion = Motion(game)
+  game.act(:paddle(:right))
+  for _ in 0..12 {
+    motion.advance(game)
+    expect motion.keeper == Spot { ..motion.barrels[0], y: motion.barrels[0].y + 7 }
+  }
+
+  expect motion.barrels[0] == Spot { x: 14, y: 2 }
+}
+
+test "an arch hides the spray of an open barrel that's under it" {
+  var game = walled(Doorway { sill: 2, arch: 14 }, 10)
+  for action in [Action.paddle(:right), :stopper] { game.act(action) }
+  var motion = Motion(game)
+  for _ in 0..8 {
+    motion.advance(game)
+    check_frame(game, motion, 0, stuck: none)
   }
 }
