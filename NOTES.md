@@ -13,6 +13,7 @@ None.
 7. Every crypt can be escaped with its par of barrels, at a human pace.
 8. Moving through the menu never changes my attempt or my best scores.
 9. Nothing that moves is ever drawn over stone.
+10. A refusal gives the true number of hands that it missed by.
 
 ## Other rules
 - The water rises in real time, with keys to pause it and to hurry it.

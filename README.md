@@ -40,6 +40,7 @@ These hold in any crypt, and not just the five. They're about calls that return,
 - He always has room to crouch. He moves, or gets out, only by a hop or with the barrel under him.
 - A hop is allowed exactly when there's a barrel, a sill that he can wade or the stairs, next to him or past one bay with nothing to stand on, and he has the reach and the headroom for the bay that he lands in and any that he leaps.
 - Paddling is allowed exactly when every barrel in his line can move, and it moves just those. Pulling a stopper or cutting a rope changes only the barrel under him. An action that's refused changes nothing in the crypt.
+- A refusal that gives a number gives the true one: how far out of reach the first thing in a hop's way is, or how far the barrel that it names, which is in his line, is from clearing the next floor, arch or landing. Putting it into words is only tested.
 - His breath lasts 60 ticks with his head under, and comes back twice as fast. An attempt is lost exactly when it runs out or the water gets to the red mark. Once an attempt is over, nothing changes it.
 
 **The score**
@@ -57,7 +58,7 @@ These hold in any crypt, and not just the five. They're about calls that return,
 ## What's only tested
 - That water does spill over sills and trickle through grates, and how fast.
 - That each crypt can be escaped with its par at two keys a second, both by the rules alone and from the keyboard.
-- Which reason is given for a refusal, and by how many hands it missed.
+- Which reason is given for a refusal.
 - The rest of the picture: that figures get to their spots, that the stone never hides the keeper, and that he stays crouched until he's clear of an arch.
 - The keys, the pace, the text on the screen, and what the menu shows, including that it starts the crypt that it names.
 

@@ -136,6 +136,8 @@ pub fn App.look(edit self, side: Side, middle: Int) { @focus = middle + side.ste
 
 // Any action ends a hurry, even one that's refused.
 pub fn App.act(edit self, action: Action) {
+  claim if @refusal is some(refusal) { @game.is_true_to_the_hand(action, refusal) }
+
   @mode = :playing
   @refusal = none
   @game.act(action) catch refusal {

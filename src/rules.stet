@@ -212,6 +212,48 @@ spec fn Game.allows(self, action: Action) -> Bool {
   }
 }
 
+// Whether a refusal that gives a number gives the hands by which that action really missed.
+pub spec fn Game.is_true_to_the_hand(self, action: Action, refusal: Refusal) -> Bool {
+  match refusal {
+    :over | :no_barrel | :no_rope | :no_footing | :no_headroom => true
+    :out_of_reach(hands) =>
+      action is :hop(side) and hands > 0 and hands == @height_in_the_way(side) - (@top(@keeper) + 4)
+    :stuck(number, snag) => action is :paddle(side)
+      and @places.get(number) is some(:bay(bay))
+      and @is_in_line(bay, side)
+      and @misses_by(number, bay, side, snag)
+  }
+}
+
+// The first thing that a hop has to get up to: a sill that's too high to leap, or where he'd land.
+spec fn Game.height_in_the_way(self, side: Side) -> Int {
+  next = @keeper + direction(side)
+  is_leapt = 0 <= next < @bays.size and not @can_stand_in(next) and @is_in_reach(@bays[next].floor)
+  bay = if is_leapt { next + direction(side) } else { next }
+  if 0 <= bay < @bays.size { @top(bay) } else { @landing }
+}
+
+// Whether a snag is what stops the barrel in bay `from`, and by just that many hands.
+spec fn Game.misses_by(self, number: Int, from: Int, side: Side, snag: Snag) -> Bool {
+  require 0 <= number < @places.size and 0 <= from < @bays.size
+
+  (barrel, berth, is_ridden) = (@barrels[number], @berth(from), from == @keeper)
+  to = from + direction(side)
+  match snag {
+    :rope => barrel.rope is not none
+    :end_wall => to < 0
+    :too_shallow(hands) => 0 <= to < @bays.size
+      and hands > 0
+      and min(barrel.floating_base(berth.level, is_ridden), barrel.base(berth, is_ridden)) + hands
+        == @bays[to].floor
+    :too_tall(hands) => 0 <= to < @bays.size
+      and hands > 0
+      and barrel.base(berth, is_ridden) + height_with(is_ridden) - hands == @bays[to].roof
+    :below_landing(hands) =>
+      to == @bays.size and hands > 0 and barrel.base(berth, false) + 7 + hands == @landing
+  }
+}
+
 spec fn has_done(before: Game, after: Game, action: Action) -> Bool {
   match action {
     :hop(side) => has_hopped(before, after, side)

@@ -492,3 +492,44 @@ test "after any look through the menu, his own crypt is as he left it, and any o
     expect player.press("\r").contains("Enter begin") and player.app == Player(highlighted).app
   }
 }
+
+// Shoves The Buttery's empty barrel up to the sill, and tries for more with the water at 8 hands.
+fn stuck_at_the_sill() -> Player {
+  var player = Player(0)
+  _ = player.press("\r{right}{up}{left}ddd")
+  player.wait(60)
+  expect player.app.game.berth(0).level == 8
+  _ = player.press("d")
+  player
+}
+
+test "a barrel ahead is said to need as much more water as it does" {
+  var player = stuck_at_the_sill()
+  expect player.screen().contains("The empty barrel ahead needs the water 3 hands deeper.")
+}
+
+test "a barrel that's far too low for the stairs is said to be that far" {
+  var player = Player(2)
+  _ = player.press("\r")
+  player.fill_to(5)
+  for key in ["d", "d", "d", right, right, up, right, up, right, up] { player.insist(key) }
+  screen = player.press("d")
+  expect screen.contains("Red mark: 9 hands to go")
+  expect screen.contains("Your barrel floats 7 hands too low for the stairs.")
+}
+
+test "a refusal is worded with its own number, whatever that is and whoever's barrel it's about" {
+  game = Game(stages[0].crypt)
+  for count in 1..=40 {
+    amount = if count == 1 { "1 hand" } else { "{count} hands" }
+    expect explanation(game, :out_of_reach(count)) == "That's {amount} too high to hop to."
+    for number, whose in ["Your barrel", "The empty barrel ahead", "The ale barrel ahead"] {
+      cases: List<(Snag, Text)> = [
+        (:too_shallow(count), "{whose} needs the water {amount} deeper."),
+        (:too_tall(count), "{whose} rides {amount} too high for the arch."),
+        (:below_landing(count), "{whose} floats {amount} too low for the stairs."),
+      ]
+      for (snag, words) in cases { expect explanation(game, :stuck(number, snag)) == words }
+    }
+  }
+}
