@@ -14,6 +14,7 @@ None.
 8. Moving through the menu never changes my attempt or my best scores.
 9. Nothing that moves is ever drawn over stone.
 10. A refusal gives the true number of hands that it missed by.
+11. The gauge shows what my barrel really draws, right up to when it sinks.
 
 ## Other rules
 - The water rises in real time, with keys to pause it and to hurry it.

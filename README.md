@@ -59,6 +59,7 @@ These hold in any crypt, and not just the five. They're about calls that return,
 - That water does spill over sills and trickle through grates, and how fast.
 - That each crypt can be escaped with its par at two keys a second, both by the rules alone and from the keyboard.
 - Which reason is given for a refusal.
+- That the gauges show the truth: what his barrel draws until it sinks, his breath, and the hands to go to the red mark.
 - The rest of the picture: that figures get to their spots, that the stone never hides the keeper, and that he stays crouched until he's clear of an arch.
 - The keys, the pace, the text on the screen, and what the menu shows, including that it starts the crypt that it names.
 
