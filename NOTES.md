@@ -36,4 +36,5 @@ None.
 - An attempt is under way from when it's begun until it's over or restarted, and only one is kept. The menu marks its crypt, and says whether Enter will resume it or drop it.
 - Enter on that crypt returns to the attempt, paused and exactly as it was left. Enter on another drops it, with no score, and opens that crypt afresh.
 - The header and the picture behind the menu show the highlighted crypt.
+- A letter does the same with Caps Lock on.
 - Any crypt can be chosen from the start. Best scores last until the program ends, and nothing is saved.

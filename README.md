@@ -61,7 +61,7 @@ These hold in any crypt, and not just the five. They're about calls that return,
 - Which reason is given for a refusal.
 - That the gauges show the truth: what his barrel draws until it sinks, his breath, and the hands to go to the red mark.
 - The rest of the picture: that figures get to their spots, that the stone never hides the keeper, and that he stays crouched until he's clear of an arch.
-- The keys, the pace, the text on the screen, and what the menu shows, including that it starts the crypt that it names.
+- The keys, with Caps Lock on or off, the pace, the text on the screen, and what the menu shows, including that it starts the crypt that it names.
 
 ## What's checked at run time
 - Indexes and arithmetic that the compiler can't show to be safe.

@@ -595,3 +595,27 @@ test "the header counts every hand down to the red mark" {
 
   expect last_count == 0
 }
+
+test "a capital A paddles to the left" {
+  var player = stuck_at_the_sill()
+  expect player.app.game.keeper == 3
+  _ = player.press(each("a", "A"))
+  expect player.app.game.keeper == 2 and player.app.game.places[0] == :bay(2)
+}
+
+test "every letter does the same with Caps Lock on, on every screen" {
+  // He has paddled to where he can go either way. Then he plays on, hurries, pauses, opens the
+  // menu, looks at another crypt, or is shut in.
+  (keys, frames) = each(("", 0), ("f", 0), ("p", 0), ("q", 0), ("q{down}", 0), ("f", 900))
+  var start = Player(0)
+  _ = start.press("\r{right}{up}{left}d{keys}")
+  for _ in 0..frames { start.app.next_frame() }
+  expect (start.app.game.ending is not none) == (frames > 0)
+
+  for letter in "abcdefghijklmnopqrstuvwxyz".chars {
+    var small = Player { app: start.app, session: ui.Session((80, 24)) }
+    var capital = Player { app: start.app, session: ui.Session((80, 24)) }
+    expect capital.press("{letter.upper_ascii()}") == small.press("{letter}")
+    expect capital.app == small.app and capital.session.has_quit() == small.session.has_quit()
+  }
+}
