@@ -619,3 +619,20 @@ test "every letter does the same with Caps Lock on, on every screen" {
     expect capital.app == small.app and capital.session.has_quit() == small.session.has_quit()
   }
 }
+
+// The results are a recording. Only a change to the rules or the pace may alter them.
+test "the same keys at the same moments give the same game, with or without looks at the menu" {
+  detour = each("", "q{down}{down}{up}{up}\r\r")
+  var player = Player(3)
+  _ = player.press("\r")
+  for key in [left, up, "d", "d", down, down, "f", "d", "f", "d", right, "a", "f", "d"] {
+    _ = player.press(detour + key)
+    for _ in 0..21 { player.app.next_frame() }
+  }
+
+  game = player.app.game
+  expect game.ticks == 243 and game.keeper == 3
+  expect game.flood.chambers.map(chamber => Int(chamber.water)) == [540, 419, 0]
+  expect game.barrels.map(barrel => Int(barrel.water)) == [10, 0, 0, 0, 0, 0]
+  expect game.places == [:bay(1), :bay(3), :bay(4), :bay(5), :bay(8), :bay(14)]
+}
