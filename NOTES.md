@@ -1,7 +1,7 @@
 # Notes
 
 ## Open questions about the spec
-None.
+- Should an attempt that U has taken all the way back to the start be able to earn a star? It's then just like a new one, but something was taken back in it, so for now it can't, even if that was only time. R starts one that can.
 
 ## Rules that must always hold
 1. No water disappears, and none appears but what the spring pours in. It's counted in whole units.
@@ -11,10 +11,13 @@ None.
 5. Nothing passes through stone, and no barrel passes through another.
 6. My score is the barrels that I brought out, and nothing if I didn't get out myself.
 7. Every crypt can be escaped with its par of barrels, at a human pace.
-8. Moving through the menu never changes my attempt or my best scores.
+8. Moving through the menu never changes my attempt, my best scores or my stars.
 9. Nothing that moves is ever drawn over stone.
 10. A refusal gives the true number of hands that it missed by.
 11. The gauge shows what my barrel really draws, right up to when it sinks.
+12. Taking back gives me exactly a moment that this attempt really had, and the same keys from there give the same game. It's the only way that time runs backward, so rule 4 is about time that runs forward.
+13. The forecast is true, and W gives just what waiting by hand and then pressing the key would.
+14. I never lose a best score or a star, and never get a star with U's help.
 
 ## Other rules
 - The water rises in real time, with keys to pause it and to hurry it.
@@ -30,11 +33,23 @@ None.
 - He needs room to crouch in a bay that he lands in or leaps over. Under an arch he can count on a barrel's dip, but only as far as the floor lets it sink.
 - He drowns after six seconds with his head under, and gets his breath back twice as fast. A hurry stops when his head goes under.
 - A line of barrels moves as one, or not at all. Paddling his own barrel up the stairs takes the keeper out too, and hopping out leaves it behind.
-- The reason for a refusal shows for three seconds, or until he acts or the barrel that it names sinks.
+- The reason for a refusal shows for three seconds, or until he acts, begins a wait or takes something back, or the barrel that it names sinks. It gives one obstacle, measured from where the barrel sits.
+- While the refusal of a hop or a paddle shows, so does a forecast of what would happen to that move if no key were pressed. It takes in every barrel of the line, and is kept up to date.
+  - It's "W waits 17 s", rounded up, if the move would become allowed with his head above water after every tick and no barrel sinking. That includes the tick that allows it. Once it's allowed, it's "W goes now".
+  - It's "Waiting isn't safe." if the move would become allowed before the attempt is lost, but not in that way, and otherwise "Waiting won't help."
+- W acts only when the forecast names it. It runs time on, for two seconds of real time at most, and makes the move at the first tick that allows it. Play then goes on at the ordinary pace, even if it was hurried.
+- W does nothing during a wait. Any other key of play stops the wait there, without the move, and then does its usual job.
+- A move is a hop, a paddle, a pull or plug of a stopper, or a cut, that wasn't refused. U returns to the moment just before the last one, or to when W was pressed if W made it. With no move left it goes to the crypt's start, and if no time has gone either, it says "Nothing to take back." and changes nothing.
+- U works in play, while paused and once the attempt is over, but not in the menu. It leaves the attempt under way and paused, with every figure at rest and the keeper in view. Until play resumes, the screen shows what was taken back and his gauges, in place of the briefing.
+- An attempt keeps all of its moves, even through the menu, until it's restarted or dropped, or left after it's over.
+- An escape counts toward the best score even after U, and taking it back leaves that best and any star.
+- An escape with par or more earns its crypt a star, if nothing was taken back in that attempt. The closing lines say so each time, and the menu shows it.
 - The keeper and the barrels are steered around the stone, and it hides a barrel's spray. So the stone never hides the keeper, and he stays crouched while any part of him is under a low arch.
 - An attempt is lost when the water in the last chamber gets to the red mark.
-- An attempt is under way from when it's begun until it's over or restarted, and only one is kept. The menu marks its crypt, and says whether Enter will resume it or drop it.
+- An attempt is under way from when it's begun until it's over or restarted, and again if its ending is taken back. Only one is kept. The menu marks its crypt, and says whether Enter will resume it or drop it.
 - Enter on that crypt returns to the attempt, paused and exactly as it was left. Enter on another drops it, with no score, and opens that crypt afresh.
 - The header and the picture behind the menu show the highlighted crypt.
+- Each screen's help names the keys that work there, but play's leaves R and Q to the pause, and none names Esc, which opens the menu as Q does. A forecast shares the help's row, which then has shorter words.
+- Every screen fits 80 by 24, with a picture of the same height.
 - A letter does the same with Caps Lock on.
-- Any crypt can be chosen from the start. Best scores last until the program ends, and nothing is saved.
+- Any crypt can be chosen from the start. Best scores and stars last until the program ends, and nothing is saved.
