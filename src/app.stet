@@ -15,6 +15,14 @@ const lookahead = 2 * bay_width
 pub type Mode = menu | paused | playing | hurrying
 pub type StageNumber = Int where 0 <= it < stages.size
 
+// A move, and the moment that taking it back returns to. That has its `motion`, since the frame
+// decides when the next tick comes. The App is copied at every event, so the earlier moves are a
+// shared chain and not a list.
+pub data Move { action: Action, game: Game, motion: Motion, earlier: Frozen<Move>? }
+
+// What U has just done: gone back a move, gone back to the start, or found nothing to take back.
+pub type TakenBack = move(Action) | time | nothing
+
 // `game` is in crypt `number`. That's also the `highlighted` one, unless the menu has moved away
 // from an attempt that's under way.
 // `focus` is the column of pixels that the screen is centered on, as far as the crypt's ends allow.
@@ -29,7 +37,9 @@ pub type App {
   pub readonly mode: Mode = :menu,
   pub readonly refusal: Refusal? = none,
   pub readonly has_begun: Bool = false,
-  refused_at: Size = 0,
+  pub readonly taken_back: TakenBack? = none,
+  last_move: Frozen<Move>? = none,
+  noticed_at: Size = 0,
 } where best.size == stages.size
   // An escape is never left out of the best scores.
   claim if @game.ending == :escaped { @best[@number] is some(best) and best >= @game.score() }
@@ -124,6 +134,7 @@ pub fn App.carry_on(edit self) {
 // An attempt starts out paused, so this is also how it's begun.
 pub fn App.toggle_pause(edit self) {
   @has_begun = true
+  @taken_back = none
   @mode = if @mode == :paused { :playing } else { :paused }
 }
 
@@ -140,12 +151,39 @@ pub fn App.act(edit self, action: Action) {
 
   @mode = :playing
   @refusal = none
+  @taken_back = none
+  move = Move { action, game: @game, motion: @motion, earlier: @last_move }
   @game.act(action) catch refusal {
     @refusal = refusal
-    @refused_at = @motion.frame
+    @noticed_at = @motion.frame
+    return
   }
 
+  @last_move = Frozen.of(move)
   if @game.ending == :escaped { @best[@number] = max(@game.score(), @best[@number] else 0) }
+}
+
+pub fn App.take_back(edit self) {
+  if copy @last_move is some(move) {
+    @go_back(move.game, move.motion, :move(move.action))
+    @last_move = move.earlier
+  } else if @game.ticks > 0 {
+    start = App(@number)
+    @go_back(start.game, start.motion, :time)
+  } else {
+    @taken_back = :nothing
+  }
+}
+
+fn App.go_back(edit self, game: Game, motion: Motion, taken_back: TakenBack) {
+  @motion = motion.at_rest(game)
+  @focus = @motion.keeper.x + lookahead
+  @game = game
+  @taken_back = taken_back
+  @has_begun = true
+  @mode = :paused
+  @refusal = none
+  @noticed_at = @motion.frame
 }
 
 pub fn App.next_frame(edit self) {
@@ -158,5 +196,5 @@ pub fn App.next_frame(edit self) {
 
   @motion.advance(@game)
   @focus += (@motion.keeper.x + lookahead - @focus) / 4
-  if @motion.frame - @refused_at > notice_frames { @refusal = none }
+  if @motion.frame - @noticed_at > notice_frames { (@refusal, @taken_back) = (none, none) }
 }

@@ -30,6 +30,11 @@ pub fn Motion.new(game: Game) -> Motion {
   Motion { keeper: keeper_spot(game), stature: resting_stature(game), barrels }
 }
 
+// The same frame, with every figure already where the game has it.
+pub fn Motion.at_rest(self, game: Game) -> Motion {
+  Motion { ..Motion(game), faces_left: @faces_left, frame: @frame }
+}
+
 pub fn Motion.advance(edit self, game: Game) {
   @frame += 1
   for number in 0..@barrels.size {

@@ -1,7 +1,7 @@
 // What the screen shows, and what each key does.
 import extra/term_ui as ui
 import extra/tui { Key, Style }
-import ./app { App, frame_time }
+import ./app { App, TakenBack, frame_time }
 import ./barrel { barrel_height }
 import ./crypts { stages }
 import ./game { Action, Ending, Game, Refusal, Snag, full_breath }
@@ -38,11 +38,12 @@ pub fn show(edit app: App, has_colors: Bool) {
   if app.game.ending is some(ending) {
     after_attempt(edit app, ending)
   } else if app.mode == :paused {
-    ui.with_size(height: :fit, (columns, _) => briefing(edit app, columns))
+    ui.with_size(height: :fit, (columns, _) => pause(edit app, columns))
   } else {
     play(edit app)
   }
 
+  if is_typed('u') { app.take_back() }
   if is_typed('r') { app.restart() }
   if is_typed('q') or ui.is_pressed(:escape) { app.open_menu() }
   if ui.every("frame", frame_time) { app.next_frame() }
@@ -122,10 +123,14 @@ fn fate_of_attempt(app: App) {
   ui.label("Enter {verb} your attempt at {app.stage().name}.", style, align: :center)
 }
 
-fn briefing(edit app: App, columns: Size) {
-  ui.text(app.stage().briefing)
-  verb = if app.has_begun { "resume" } else { "begin" }
-  ui.label("Paused.  Enter {verb}  ←→ look around  R restart  Q menu", style: title_style)
+fn pause(edit app: App, columns: Size) {
+  if app.has_begun and app.taken_back is not none {
+    status(app)
+  } else {
+    ui.text(app.stage().briefing)
+  }
+
+  ui.label(pause_help(app), style: title_style)
 
   if ui.is_pressed(:enter) or is_typed('p') { app.toggle_pause() }
   middle = scene.window_middle(app.game, app.focus, columns)
@@ -133,11 +138,27 @@ fn briefing(edit app: App, columns: Size) {
   if ui.is_pressed(:right) { app.look(:right, middle) }
 }
 
-fn play(edit app: App) {
+// Until an attempt is begun, U leaves the briefing where it is, and answers in this row.
+fn pause_help(app: App) -> Text {
+  verb = if app.has_begun { "resume" } else { "begin" }
+  keys = "Enter {verb} (or P)  ←→ look around"
+  if not app.has_begun and app.taken_back is some(taken_back) {
+    "{taken_back_text(app.game, taken_back)}  {keys}  R restart  Q menu"
+  } else {
+    "Paused.  {keys}  U take back  R restart  Q menu"
+  }
+}
+
+// Two rows: his barrel, and then his breath and what came of the last key.
+fn status(app: App) {
   ui.label(underfoot(app.game))
   ui.row(height: :fixed(1), gap: 1, () => {
     if app.game.breath < full_breath {
       ui.label("Breath {"o".repeat(app.game.breath.ceil_div(6))}", style: alarm_style)
+    }
+
+    if app.taken_back is some(taken_back) {
+      ui.label(taken_back_text(app.game, taken_back), style: title_style)
     }
 
     if app.refusal is some(refusal) {
@@ -146,9 +167,12 @@ fn play(edit app: App) {
       ui.label("Time hurries by…")
     }
   })
+}
 
+fn play(edit app: App) {
+  status(app)
   ui.label(
-    "←→ hop  A D paddle  ↓ stopper  ↑ cut rope  F hurry  P pause  R restart  Q menu",
+    "←→ hop  A D paddle  ↓ stopper  ↑ cut rope  F hurry  U take back  P pause",
     style: help_style,
   )
 
@@ -164,10 +188,8 @@ fn after_attempt(edit app: App, ending: Ending) {
   is_out = ending == :escaped
   ui.label(ending_text(ending), style: if is_out { title_style } else { alarm_style })
   ui.label("Score: {app.game.score().with_noun("barrel", "barrels")}. Par is {app.stage().par}.")
-  ui.label(
-    if is_out { "Enter go on  R restart  Q menu" } else { "Enter try again  Q menu" },
-    style: help_style,
-  )
+  next = if is_out { "go on" } else { "try again" }
+  ui.label("Enter {next}  U take back  R restart  Q menu", style: help_style)
 
   if ui.is_pressed(:enter) { app.carry_on() }
 }
@@ -189,6 +211,21 @@ fn underfoot(game: Game) -> Text {
   stopper = if barrel.is_open { "STOPPER OUT! Sinks at {barrel_height}." } else { "Plugged." }
   rope = if barrel.rope is none { "" } else { " Roped down." }
   "Your {barrel.cargo.name} barrel draws [{gauge}] {hands(draft)}. {stopper}{rope}"
+}
+
+// `game` is the moment that was gone back to.
+fn taken_back_text(game: Game, taken_back: TakenBack) -> Text {
+  match taken_back {
+    :nothing => "Nothing to take back."
+    :time => "Took back the time since the start."
+    :move(:hop(side)) => "Took back a hop to the {side.name}."
+    :move(:paddle(side)) => "Took back a paddle to the {side.name}."
+    :move(:cut_rope) => "Took back cutting the rope."
+    :move(:stopper) => {
+      is_open = game.barrel_in(game.keeper) is some(number) and game.barrels[number].is_open
+      "Took back {if is_open { "plugging" } else { "pulling" }} the stopper."
+    }
+  }
 }
 
 fn explanation(game: Game, refusal: Refusal) -> Text {

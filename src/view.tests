@@ -636,3 +636,147 @@ test "the same keys at the same moments give the same game, with or without look
   expect game.barrels.map(barrel => Int(barrel.water)) == [10, 0, 0, 0, 0, 0]
   expect game.places == [:bay(1), :bay(3), :bay(4), :bay(5), :bay(8), :bay(14)]
 }
+
+// Presses each key half a second after the one before. Returns the screen after the last.
+fn Player.play(edit self, keys: [Str]) -> Text {
+  for key in keys {
+    for _ in 0..10 { @app.next_frame() }
+    _ = @press(key)
+  }
+
+  @screen()
+}
+
+// Begins a crypt, and plays the keys.
+fn after_keys(number: app.StageNumber, keys: [Str]) -> Player {
+  var player = Player(number)
+  _ = player.press("\r")
+  _ = player.play(keys)
+  player
+}
+
+fn Player.is_paused_at(edit self, ticks: Int) -> Bool {
+  @wait(4)
+  @app.game.ticks == ticks and @screen().contains("Paused.  Enter resume")
+}
+
+test "after drowning, U goes back to before the slip, then to the start, and then no further" {
+  var player = after_keys(0, ["", down])
+  while player.app.game.ending is none { player.app.next_frame() }
+  expect player.app.game.ending == :drowned and player.app.game.ticks == 109
+
+  expect player.press("u").lines()[21..23]
+    == ["Your cider barrel draws [██·····] 2 hands. Plugged.", "Took back pulling the stopper."]
+  expect player.is_paused_at(10) and player.app.game.breath == 60
+
+  expect player.press("u").contains("Took back the time since the start.")
+  expect player.is_paused_at(0) and player.app.game == Game(stages[0].crypt)
+  expect player.press("u").contains("Nothing to take back.") and player.is_paused_at(0)
+  expect marked(player.press("q")) == ["The Buttery"] and player.app.best[0] is none
+}
+
+test "U takes back each kind of move and says which, and passes over those that were refused" {
+  var player = after_keys(0, ["a", right, "d", up, up, down, down, "d", "a", left, left])
+  expect player.app.refusal is not none
+  cases = [
+    ("a hop to the left", 50),
+    ("a paddle to the left", 45),
+    ("a paddle to the right", 40),
+    ("plugging the stopper", 35),
+    ("pulling the stopper", 30),
+    ("cutting the rope", 20),
+    ("a hop to the right", 10),
+    ("the time since the start", 0),
+  ]
+  for (words, ticks) in cases {
+    expect player.press("u").lines()[22] == "Took back {words}." and player.is_paused_at(ticks)
+  }
+
+  expect not player.press("\r").contains("Took back")
+  expect player.press("p").contains("Hop to the roped barrel")
+}
+
+test "with nothing to take back, U only says so, before an attempt is begun or just after" {
+  var player = Player(0)
+  before = player.press(each("", "\r", "\rf", "\ra", "\r{left}", "\r{up}", "\rp"))
+  was = player.app
+  screen = player.press("u")
+  expect screen.contains("Nothing to take back.")
+  expect player.app.game == was.game and player.app.motion == was.motion
+  expect player.app.mode == was.mode and player.app.refusal == was.refusal
+  expect player.app.has_begun == was.has_begun
+  if was.mode != :paused { expect screen.contains(before.lines()[22]) }
+  if not was.has_begun { expect screen.lines()[..23] == before.lines()[..23] }
+
+  player.wait(61)
+  expect player.screen().contains("Nothing to take back.") == (was.mode == :paused)
+}
+
+test "after U, the screen shows that he was short of breath" {
+  var player = after_keys(0, [right])
+  while player.app.game.breath > 30 { player.app.next_frame() }
+  _ = player.play([up, "", "", "", ""])
+  expect player.app.game.breath == 60
+  expect player.press("u").lines()[21..23] == [
+    "Your empty barrel draws [█······] 1 hand. Plugged. Roped down.",
+    "Breath ooooo Took back cutting the rope.",
+  ]
+}
+
+test "after U, the picture is at once as it would have come to rest, wherever he had looked" {
+  var player = Player(4)
+  _ = player.press("\r{right}{up}{left}d")  // No figure has had a frame to move in.
+  _ = player.press("ap" + each("", right.repeat(12)) + "u")
+  (game, motion) = (player.app.game, player.app.motion)
+  expect game.keeper == 1 and motion.keeper.x == 7 and motion.keeper.y == game.feet()
+  expect motion.barrels.first_items(2).map(spot => spot.x) == [7, 14]
+  expect player.app.focus == 21
+}
+
+test "an attempt keeps its moves through the menu, where U does nothing" {
+  var player = after_keys(0, [right, up])
+  menu = player.press("q")
+  was = player.app
+  expect player.press("u") == menu and player.app == was
+  expect player.press("{down}{up}\ru").contains("Took back cutting") and player.is_paused_at(10)
+}
+
+test "an attempt's moves go when it's restarted or dropped, or left after it's over" {
+  (is_over, keys) = each(
+    (false, "r"),
+    (false, "q{down}\r"),
+    (false, "q{down}\rq{up}\r"),
+    (true, "r"),
+    (true, "\r"),
+    (true, "q\r"),
+  )
+  var player = after_keys(0, [right, up])
+  if is_over { player.paddle_out() }
+  expect player.press(keys + "u").contains("Nothing to take back.  Enter begin")
+}
+
+test "taking back an escape keeps its score, and a better one after U counts" {
+  var player = after_keys(0, [right, up])
+  player.paddle_out()
+  expect player.press("u").contains("Paused.") and player.app.best[0] == 2
+  expect marked(player.press("q")) == ["The Buttery"]
+
+  _ = player.press("\r")
+  while player.app.game.ticks > 0 { _ = player.press("u") }
+  _ = player.press("\r{right}{up}{left}")
+  player.paddle_out()
+  expect player.app.best[0] == 3
+}
+
+test "the same keys after U give the same game, whichever frame the move was made in" {
+  var player = after_keys(0, [right, up])
+  player.wait(each(0, 1))
+  _ = player.press("d")
+  player.wait(3)
+  game = player.app.game
+
+  player.wait(each(0, 1))
+  _ = player.press("u\rd")
+  player.wait(3)
+  expect player.app.game == game
+}
