@@ -26,7 +26,8 @@ pub type TakenBack = move(Action) | time | nothing
 // `game` is in crypt `number`. That's also the `highlighted` one, unless the menu has moved away
 // from an attempt that's under way.
 // `focus` is the column of pixels that the screen is centered on, as far as the crypt's ends allow.
-// `best` has the best score in each crypt that the keeper has got out of.
+// `best` has the best score in each crypt that the keeper has got out of, and `stars` says which
+// crypts have earned one.
 pub type App {
   pub readonly number: StageNumber,
   pub readonly highlighted: StageNumber,
@@ -34,13 +35,15 @@ pub type App {
   pub readonly motion: Motion,
   pub readonly focus: Int,
   pub readonly best: List<Int?>,
+  pub readonly stars: List<Bool>,
   pub readonly mode: Mode = :menu,
   pub readonly refusal: Refusal? = none,
   pub readonly has_begun: Bool = false,
   pub readonly taken_back: TakenBack? = none,
+  has_gone_back: Bool = false,
   last_move: Frozen<Move>? = none,
   noticed_at: Size = 0,
-} where best.size == stages.size
+} where best.size == stages.size and stars.size == stages.size
   // An escape is never left out of the best scores.
   claim if @game.ending == :escaped { @best[@number] is some(best) and best >= @game.score() }
 
@@ -85,6 +88,7 @@ pub fn App.new(number: StageNumber = 0) -> App {
     game,
     motion,
     best: List.filled(stages.size, none),
+    stars: List.filled(stages.size, false),
   }
 }
 
@@ -94,8 +98,12 @@ pub fn App.total_score(self) -> Int { @best.sum(score => score else 0) }
 
 pub fn App.is_under_way(self) -> Bool { @has_begun and @game.ending is none }
 
+pub fn App.earns_a_star(self) -> Bool {
+  @game.ending == :escaped and @game.score() >= @stage().par and not @has_gone_back
+}
+
 fn App.enter(edit self, number: StageNumber, mode: Mode) {
-  self = App { ..App(number), best: @best, mode }
+  self = App { ..App(number), best: @best, stars: @stars, mode }
 }
 
 pub fn App.restart(edit self) { @enter(@number, :paused) }
@@ -161,6 +169,7 @@ pub fn App.act(edit self, action: Action) {
 
   @last_move = Frozen.of(move)
   if @game.ending == :escaped { @best[@number] = max(@game.score(), @best[@number] else 0) }
+  if @earns_a_star() { @stars[@number] = true }
 }
 
 pub fn App.take_back(edit self) {
@@ -180,6 +189,7 @@ fn App.go_back(edit self, game: Game, motion: Motion, taken_back: TakenBack) {
   @focus = @motion.keeper.x + lookahead
   @game = game
   @taken_back = taken_back
+  @has_gone_back = true
   @has_begun = true
   @mode = :paused
   @refusal = none

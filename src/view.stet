@@ -85,7 +85,8 @@ fn menu(edit app: App) {
     ui.column(() => {
       for number, stage in stages {
         result = if app.best[number] is some(score) { "{score} of {stage.par}" } else { "-" }
-        line = " {number + 1}. {stage.name.pad_end(20)} {result.pad_start(7)} "
+        star = if app.stars[number] { "★" } else { " " }
+        line = " {number + 1}. {stage.name.pad_end(20)} {result.pad_start(7)} {star} "
         style = Style { reverse: number == app.highlighted }
         ui.label(line + attempt_mark(app, number), style, align: :center)
       }
@@ -187,7 +188,9 @@ fn play(edit app: App) {
 fn after_attempt(edit app: App, ending: Ending) {
   is_out = ending == :escaped
   ui.label(ending_text(ending), style: if is_out { title_style } else { alarm_style })
-  ui.label("Score: {app.game.score().with_noun("barrel", "barrels")}. Par is {app.stage().par}.")
+  score = app.game.score().with_noun("barrel", "barrels")
+  star = if app.earns_a_star() { " You earn a star! ★" } else { "" }
+  ui.label("Score: {score}. Par is {app.stage().par}.{star}")
   next = if is_out { "go on" } else { "try again" }
   ui.label("Enter {next}  U take back  R restart  Q menu", style: help_style)
 

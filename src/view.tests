@@ -250,7 +250,7 @@ test "the whole game can be won from the keyboard, at two keys a second" {
   }
 
   expect player.screen().contains("Barrels brought out: 22 of 22")
-  expect player.app.best == [3, 3, 3, 6, 7]
+  expect player.app.best == [3, 3, 3, 6, 7] and starred(player.screen()).size == 5
 }
 
 test "a hurry stops when his head goes under" {
@@ -383,8 +383,12 @@ test "looking through the menu and coming back resumes the attempt" {
 }
 
 // The crypts that the menu marks as having an attempt under way.
-fn marked(screen: Str) -> List<Text> {
-  lines = screen.lines().filter(line => line.contains("under way"))
+fn marked(screen: Str) -> List<Text> { crypts_beside(screen, "under way") }
+
+fn starred(screen: Str) -> List<Text> { crypts_beside(screen, "★") }
+
+fn crypts_beside(screen: Str, mark: Str) -> List<Text> {
+  lines = screen.lines().filter(line => line.contains(mark))
   stages.map(stage => stage.name).filter(name => lines.any(line => line.contains(name)))
 }
 
@@ -779,4 +783,36 @@ test "the same keys after U give the same game, whichever frame the move was mad
   _ = player.press("u\rd")
   player.wait(3)
   expect player.app.game == game
+}
+
+test "an escape with par earns a star, which neither U nor a worse attempt takes away" {
+  var player = Player(0)
+  _ = player.press(each("", "u", "\ru", "\rdur", "\rduq{down}\rq{up}\r"))
+  if player.app.mode == :paused { _ = player.press("\r") }
+  _ = player.press("{right}{up}{left}")
+  player.paddle_out()
+  expect player.screen().contains("Score: 3 barrels. Par is 3. You earn a star!")
+
+  _ = player.press("u\r")
+  player.paddle_out()
+  expect player.screen().lines()[22] == "Score: 3 barrels. Par is 3."
+  _ = player.press("r\r{right}{up}")
+  player.paddle_out()
+  expect player.screen().lines()[22] == "Score: 2 barrels. Par is 3."
+  expect starred(player.press("q{down}")) == ["The Buttery"]
+}
+
+test "an escape under par earns no star, and nor does one after anything was taken back" {
+  (slip, last_hop, score) = each(
+    ("", "", 2),
+    ("u\r", left, 3),
+    ("du\r", left, 3),
+    ("duu\r", left, 3),
+    ("duq{down}{up}\r\r", left, 3),
+  )
+  var player = after_keys(0, [slip])
+  _ = player.press("{right}{up}{last_hop}")
+  player.paddle_out()
+  expect player.screen().lines()[22] == "Score: {score} barrels. Par is 3."
+  expect starred(player.press("q")) == [] and player.app.best[0] == score
 }
