@@ -1,10 +1,12 @@
 // The state of the whole program, and what the player can do to it. It knows nothing of the screen.
 import ./crypts { Stage, stages }
+import ./forecast { Forecast, forecast_for }
 import ./game { Action, Game, Refusal, Side }
 import ./motion { Motion, bay_width }
 
 // The game ticks at every other frame, or four times as often in a hurry.
 pub const frame_time = 50ms
+pub const ticks_per_second = 10
 
 const notice_frames = 60
 const look_step = 2 * bay_width
@@ -42,6 +44,7 @@ pub type App {
   pub readonly taken_back: TakenBack? = none,
   has_gone_back: Bool = false,
   last_move: Frozen<Move>? = none,
+  refused_action: Action? = none,
   noticed_at: Size = 0,
 } where best.size == stages.size and stars.size == stages.size
   // An escape is never left out of the best scores.
@@ -101,6 +104,15 @@ pub fn App.is_under_way(self) -> Bool { @has_begun and @game.ending is none }
 pub fn App.earns_a_star(self) -> Bool {
   @game.ending == :escaped and @game.score() >= @stage().par and not @has_gone_back
 }
+
+// The hop or the paddle whose refusal is showing.
+fn App.blocked_move(self) -> Action? {
+  action = try @refused_action
+  if @refusal is not none and action is :hop(_) | :paddle(_) { action } else { none }
+}
+
+// It's worked out afresh each time, so it's never out of date.
+pub fn App.forecast(self) -> Forecast? { forecast_for(@game, try @blocked_move()) }
 
 fn App.enter(edit self, number: StageNumber, mode: Mode) {
   self = App { ..App(number), best: @best, stars: @stars, mode }
@@ -163,6 +175,7 @@ pub fn App.act(edit self, action: Action) {
   move = Move { action, game: @game, motion: @motion, earlier: @last_move }
   @game.act(action) catch refusal {
     @refusal = refusal
+    @refused_action = action
     @noticed_at = @motion.frame
     return
   }

@@ -1,9 +1,10 @@
 // What the screen shows, and what each key does.
 import extra/term_ui as ui
 import extra/tui { Key, Style }
-import ./app { App, TakenBack, frame_time }
+import ./app { App, TakenBack, frame_time, ticks_per_second }
 import ./barrel { barrel_height }
 import ./crypts { stages }
+import ./forecast { Forecast }
 import ./game { Action, Ending, Game, Refusal, Snag, full_breath }
 import ./scene
 
@@ -172,10 +173,7 @@ fn status(app: App) {
 
 fn play(edit app: App) {
   status(app)
-  ui.label(
-    "←→ hop  A D paddle  ↓ stopper  ↑ cut rope  F hurry  U take back  P pause",
-    style: help_style,
-  )
+  play_help(app)
 
   for (key, action) in action_keys {
     if ui.is_pressed(key) { app.act(action) }
@@ -183,6 +181,31 @@ fn play(edit app: App) {
 
   if is_typed('f') { app.toggle_hurry() }
   if is_typed('p') { app.toggle_pause() }
+}
+
+// The two rows above can be full, so a forecast shares this one with shorter names for the keys.
+fn play_help(app: App) {
+  ui.row(gap: 2, () => {
+    if app.forecast() is some(forecast) {
+      stopper = if is_his_stopper_out(app.game) { "plug" } else { "pull" }
+      ui.label(forecast_text(forecast), style: title_style)
+      ui.label("←→ hop  A D paddle  ↓ {stopper}  ↑ cut  F hurry  U back  P pause", help_style)
+    } else {
+      ui.label(
+        "←→ hop  A D paddle  ↓ stopper  ↑ cut rope  F hurry  U take back  P pause",
+        style: help_style,
+      )
+    }
+  })
+}
+
+fn forecast_text(forecast: Forecast) -> Text {
+  match forecast {
+    :safe(0) => "W goes now"
+    :safe(ticks) => "W waits {ticks.ceil_div(ticks_per_second)} s"
+    :unsafe => "Waiting isn't safe."
+    :hopeless => "Waiting won't help."
+  }
 }
 
 fn after_attempt(edit app: App, ending: Ending) {
@@ -224,11 +247,13 @@ fn taken_back_text(game: Game, taken_back: TakenBack) -> Text {
     :move(:hop(side)) => "Took back a hop to the {side.name}."
     :move(:paddle(side)) => "Took back a paddle to the {side.name}."
     :move(:cut_rope) => "Took back cutting the rope."
-    :move(:stopper) => {
-      is_open = game.barrel_in(game.keeper) is some(number) and game.barrels[number].is_open
-      "Took back {if is_open { "plugging" } else { "pulling" }} the stopper."
-    }
+    :move(:stopper) if is_his_stopper_out(game) => "Took back plugging the stopper."
+    :move(:stopper) => "Took back pulling the stopper."
   }
+}
+
+fn is_his_stopper_out(game: Game) -> Bool {
+  game.barrel_in(game.keeper) is some(number) and game.barrels[number].is_open
 }
 
 fn explanation(game: Game, refusal: Refusal) -> Text {

@@ -816,3 +816,56 @@ test "an escape under par earns no star, and nor does one after anything was tak
   expect player.screen().lines()[22] == "Score: {score} barrels. Par is 3."
   expect starred(player.press("q")) == [] and player.app.best[0] == score
 }
+
+// At 3.5 seconds into The Buttery, he has just been refused a paddle over the sill.
+fn refused_at_the_sill() -> Player { after_keys(0, [right, up, left, "d", "d", "d", "d"]) }
+
+// At 3 seconds, he has been refused one with the cider barrel open behind him.
+fn refused_with_a_barrel_open() -> Player { after_keys(0, [down, right, up, "d", "d", "d"]) }
+
+fn Player.last_row(edit self) -> Text { @screen().lines()[23] }
+
+test "a refused paddle has a forecast, which counts down for as long as the refusal shows" {
+  var player = refused_at_the_sill()
+  expect player.screen().contains("The empty barrel ahead needs the water 3 hands deeper.")
+  for frame in 0..=60 {
+    expect player.last_row().starts_with("W waits {17 - frame / 20} s  ")
+    player.wait(1)
+  }
+
+  expect player.app.refusal is none and player.last_row().starts_with("←→ hop")
+}
+
+test "the forecast says when the move has become allowed" {
+  var player = refused_at_the_sill()
+  while player.app.game.ticks < 204 { player.app.next_frame() }
+  expect player.press("d").contains("W waits 1 s")
+  player.wait(2)
+  expect player.last_row().starts_with("W goes now  ") and player.app.game.keeper == 3
+}
+
+test "waiting won't help at an arch that he's already too high for" {
+  var player = after_keys(1, ["d", "d", "d", "d"])
+  expect player.screen().contains("Your barrel rides 1 hand too high for the arch.")
+  expect player.last_row()
+    == "Waiting won't help.  ←→ hop  A D paddle  ↓ pull  ↑ cut  F hurry  U back  P pause"
+  expect player.press("{down}d").contains("↓ plug")
+}
+
+test "waiting isn't safe until the barrel that's open has sunk" {
+  var player = refused_with_a_barrel_open()
+  while player.app.game.places[0] is not :sunk(_) {
+    expect player.last_row().starts_with("Waiting isn't safe.  ")
+    player.wait(1)
+  }
+
+  expect player.app.game.ticks == 45 and player.last_row().starts_with("W waits 26 s  ")
+  expect player.press("d").contains("W waits 26 s")
+}
+
+test "a refused hop has a forecast, but a refused cut has none, and nor has a pause" {
+  var player = after_keys(0, [left])
+  expect player.last_row().starts_with("Waiting won't help.")
+  expect not player.press("p").contains("Waiting") and player.press("\r").contains("Waiting")
+  expect player.press(up).contains("isn't roped") and player.last_row().starts_with("←→ hop")
+}
