@@ -8,19 +8,27 @@ import ./motion { Motion, bay_width }
 pub const frame_time = 50ms
 pub const ticks_per_second = 10
 
+// A wait is spread over this many ticks' worth of real time at most.
+const steps_per_wait = 15
+
 const notice_frames = 60
 const look_step = 2 * bay_width
 
 // The keeper is drawn left of center, since most of what matters is ahead of him.
 const lookahead = 2 * bay_width
 
-pub type Mode = menu | paused | playing | hurrying
+pub type Mode = menu | paused | playing | hurrying | waiting(Wait)
 pub type StageNumber = Int where 0 <= it < stages.size
 
 // A move, and the moment that taking it back returns to. That has its `motion`, since the frame
 // decides when the next tick comes. The App is copied at every event, so the earlier moves are a
 // shared chain and not a list.
 pub data Move { action: Action, game: Game, motion: Motion, earlier: Frozen<Move>? }
+
+// `move` has the moment when W was pressed, and is to be made `ticks` after it.
+pub data Wait { move: Move, ticks: Size }
+
+fn Wait.ticks_left(self, game: Game) -> Int { @move.game.ticks + @ticks - game.ticks }
 
 // What U has just done: gone back a move, gone back to the start, or found nothing to take back.
 pub type TakenBack = move(Action) | time | nothing
@@ -169,13 +177,20 @@ pub fn App.look(edit self, side: Side, middle: Int) { @focus = middle + side.ste
 pub fn App.act(edit self, action: Action) {
   claim if @refusal is some(refusal) { @game.is_true_to_the_hand(action, refusal) }
 
+  @make(@move_from_here(action))
+}
+
+fn App.move_from_here(self, action: Action) -> Move {
+  Move { action, game: @game, motion: @motion, earlier: @last_move }
+}
+
+fn App.make(edit self, take move: Move) {
   @mode = :playing
   @refusal = none
   @taken_back = none
-  move = Move { action, game: @game, motion: @motion, earlier: @last_move }
-  @game.act(action) catch refusal {
+  @game.act(move.action) catch refusal {
     @refusal = refusal
-    @refused_action = action
+    @refused_action = move.action
     @noticed_at = @motion.frame
     return
   }
@@ -183,6 +198,21 @@ pub fn App.act(edit self, action: Action) {
   @last_move = Frozen.of(move)
   if @game.ending == :escaped { @best[@number] = max(@game.score(), @best[@number] else 0) }
   if @earns_a_star() { @stars[@number] = true }
+}
+
+// A wait clears the refusal, so there's nothing for a second W to do.
+pub fn App.begin_wait(edit self) {
+  action = @blocked_move() else return
+  :safe(ticks) = forecast_for(@game, action) else return
+  if ticks == 0 { return @act(action) }
+
+  @mode = :waiting(Wait { move: @move_from_here(action), ticks })
+  @refusal = none
+  @taken_back = none
+}
+
+pub fn App.finish_wait(edit self) {
+  while @mode is :waiting(_) { @next_frame() }
 }
 
 pub fn App.take_back(edit self) {
@@ -194,6 +224,7 @@ pub fn App.take_back(edit self) {
     @go_back(start.game, start.motion, :time)
   } else {
     @taken_back = :nothing
+    if @mode is :waiting(_) { @mode = :playing }
   }
 }
 
@@ -209,15 +240,29 @@ fn App.go_back(edit self, game: Game, motion: Motion, taken_back: TakenBack) {
   @noticed_at = @motion.frame
 }
 
+// A wait ticks in the same frames as play does, so it ends in step with one that was made by hand.
+// It's never slower than a hurry.
+fn App.ticks_due(self) -> Int {
+  match @mode {
+    :menu | :paused => 0
+    :playing => @motion.frame % 2
+    :hurrying => 2
+    :waiting(wait) => {
+      step = max(wait.ticks.ceil_div(steps_per_wait), 4)
+      @motion.frame % 2 * min(step, wait.ticks_left(@game))
+    }
+  }
+}
+
 pub fn App.next_frame(edit self) {
   if @mode is :menu | :paused { return }
 
-  ticks = if @mode == :hurrying { 2 } else { @motion.frame % 2 }
-  for _ in 0..ticks { @game.tick() }
-  if @game.is_under_water() { @mode = :playing }
+  for _ in 0..@ticks_due() { @game.tick() }
+  if @mode == :hurrying and @game.is_under_water() { @mode = :playing }
   if @refusal is some(:stuck(number, _)) and @game.places[number] is not :bay(_) { @refusal = none }
 
   @motion.advance(@game)
   @focus += (@motion.keeper.x + lookahead - @focus) / 4
   if @motion.frame - @noticed_at > notice_frames { (@refusal, @taken_back) = (none, none) }
+  if @mode is :waiting(wait) and wait.ticks_left(@game) == 0 { @make(wait.move) }
 }

@@ -12,6 +12,9 @@ const title_style = Style { color: :yellow, bold: true }
 const alarm_style = Style { color: :red, bold: true }
 const help_style = Style { dim: true }
 
+// A slow terminal skips frames, so a wait that has taken this long is finished at once.
+const longest_wait = 1.7s
+
 const premise = "The water is rising, and the cellar keeper can't swim. Get him to the stairs with "
   + "as many barrels as you can. A barrel that takes on water can duck under an arch, but it will "
   + "never float as high again."
@@ -167,6 +170,8 @@ fn status(app: App) {
       ui.label(explanation(app.game, refusal), style: title_style)
     } else if app.mode == :hurrying {
       ui.label("Time hurries by…")
+    } else if app.mode is :waiting(_) {
+      ui.label("You're waiting for the way to open.")
     }
   })
 }
@@ -180,7 +185,9 @@ fn play(edit app: App) {
   }
 
   if is_typed('f') { app.toggle_hurry() }
+  if is_typed('w') { app.begin_wait() }
   if is_typed('p') { app.toggle_pause() }
+  if app.mode is :waiting(_) and ui.after("wait", longest_wait) { app.finish_wait() }
 }
 
 // The two rows above can be full, so a forecast shares this one with shorter names for the keys.
@@ -192,7 +199,7 @@ fn play_help(app: App) {
       ui.label("←→ hop  A D paddle  ↓ {stopper}  ↑ cut  F hurry  U back  P pause", help_style)
     } else {
       ui.label(
-        "←→ hop  A D paddle  ↓ stopper  ↑ cut rope  F hurry  U take back  P pause",
+        "←→ hop  A D paddle  ↓ stopper  ↑ cut rope  F hurry  W wait  U take back  P pause",
         style: help_style,
       )
     }

@@ -842,6 +842,8 @@ test "the forecast says when the move has become allowed" {
   expect player.press("d").contains("W waits 1 s")
   player.wait(2)
   expect player.last_row().starts_with("W goes now  ") and player.app.game.keeper == 3
+  _ = player.press("w")
+  expect player.app.game.keeper == 4 and player.app.game.ticks == 205
 }
 
 test "waiting won't help at an arch that he's already too high for" {
@@ -849,13 +851,16 @@ test "waiting won't help at an arch that he's already too high for" {
   expect player.screen().contains("Your barrel rides 1 hand too high for the arch.")
   expect player.last_row()
     == "Waiting won't help.  ←→ hop  A D paddle  ↓ pull  ↑ cut  F hurry  U back  P pause"
-  expect player.press("{down}d").contains("↓ plug")
+  was = player.app
+  _ = player.press("w")
+  expect player.app == was and player.press("{down}d").contains("↓ plug")
 }
 
 test "waiting isn't safe until the barrel that's open has sunk" {
   var player = refused_with_a_barrel_open()
   while player.app.game.places[0] is not :sunk(_) {
-    expect player.last_row().starts_with("Waiting isn't safe.  ")
+    was = player.app
+    expect player.press("w").contains("Waiting isn't safe.  ") and player.app == was
     player.wait(1)
   }
 
@@ -868,4 +873,127 @@ test "a refused hop has a forecast, but a refused cut has none, and nor has a pa
   expect player.last_row().starts_with("Waiting won't help.")
   expect not player.press("p").contains("Waiting") and player.press("\r").contains("Waiting")
   expect player.press(up).contains("isn't roped") and player.last_row().starts_with("←→ hop")
+}
+
+// Presses W, and lets the wait finish, which has to take under two seconds. Returns the tick that
+// it ended at.
+fn Player.wait_for_the_way(edit self) -> Int {
+  _ = @press("w")
+  for _ in 0..39 {
+    if not @screen().contains("You're waiting") { return @app.game.ticks }
+    @wait(1)
+  }
+
+  panic("he's still waiting")
+}
+
+test "W makes the move at the first tick that allows it, and then play is at the ordinary pace" {
+  var player = refused_at_the_sill()
+  _ = player.press(each("", "f"))
+  expect player.wait_for_the_way() == 205
+  expect player.app.game.places[1] == :bay(5) and player.app.game.bays[5].is_doorway
+  expect player.screen().contains("Red mark: 11 hands to go")
+  player.wait(21)
+  expect player.app.game.ticks == 215
+}
+
+test "the water is seen to rise during a wait, and W and Enter do nothing to it" {
+  var player = refused_at_the_sill(), headers = List<Text>()
+  _ = player.press("w")
+  while player.app.mode is :waiting(_) {
+    was = player.app
+    headers.push_unique(player.press("w\r").lines()[0])
+    expect player.app == was
+    player.wait(1)
+  }
+
+  expect headers.size >= 6 and player.app.game.ticks == 205
+}
+
+test "a wait is over in two seconds even if the terminal has taken no frames" {
+  var player = refused_at_the_sill(), steady = refused_at_the_sill()
+  _ = steady.wait_for_the_way()
+  _ = player.press("w")
+  player.session.advance(1.9s)
+  expect not player.screen().contains("waiting") and player.app.game == steady.app.game
+}
+
+test "U takes back W's move to when W was pressed, and then goes on back, through the menu" {
+  var player = refused_at_the_sill()
+  pressed_at = player.app.game
+  _ = player.wait_for_the_way()
+  screen = player.press("u")
+  expect screen.contains("Red mark: 18 hands to go") and not screen.contains("deeper")
+  expect player.is_paused_at(35) and player.app.game == pressed_at
+  expect player.app.game.places.first_items(2) == [:bay(3), :bay(4)]
+
+  _ = player.press("q{down}{up}\ru")
+  expect player.is_paused_at(30) and player.app.game.keeper == 2
+  expect player.app.game.places.first_items(2) == [:bay(2), :bay(3)]
+}
+
+test "P stops a wait, and its move is then never made" {
+  var player = refused_at_the_sill()
+  _ = player.press("w")
+  player.wait(10)
+  _ = player.press("p")
+  ticks = player.app.game.ticks
+  expect 35 < ticks < 205 and player.is_paused_at(ticks)
+
+  _ = player.press("\r")
+  for _ in 0..400 { player.app.next_frame() }
+  expect player.app.game.ticks == ticks + 200 and player.app.game.keeper == 3
+}
+
+test "any other key stops a wait, and does just what it would if he had waited by hand" {
+  key = each(left, right, up, down, "a", "d", "f", "p", "u", "r", "q")
+  var player = refused_at_the_sill(), by_hand = refused_at_the_sill()
+  _ = player.press("w")
+  player.wait(10)
+  while by_hand.app.game.ticks < player.app.game.ticks { by_hand.app.next_frame() }
+  _ = player.press(key)
+  _ = by_hand.press(key)
+  expect player.app.mode == by_hand.app.mode and player.app.refusal == by_hand.app.refusal
+
+  player.wait(50)
+  by_hand.wait(50)
+  expect player.app.game == by_hand.app.game
+}
+
+// Plays The Buttery with three waits, until he's on the last barrel with the other two out.
+fn Player.wait_to_the_stairs(edit self) {
+  _ = @play([right, up, left, "d", "d", "d", "d"])
+  expect @wait_for_the_way() == 205
+  _ = @play(["d"])
+  expect @wait_for_the_way() == 325
+  _ = @play(["d", "d"])
+  expect @wait_for_the_way() == 485
+  _ = @play(["d"])
+}
+
+test "an escape with W earns a star, which stays when it's taken back for a worse one" {
+  var player = after_keys(0, [])
+  player.wait_to_the_stairs()
+  expect player.play(["d"]).contains("Score: 3 barrels. Par is 3. You earn a star!")
+
+  screen = player.press("u")
+  expect screen.contains("Paused.") and screen.contains("Barrels out: 2")
+  expect player.app.game.barrel_in(player.app.game.keeper) == 0
+  expect player.play(["\r", right]).contains("Score: 2 barrels.")
+  expect player.press("q").contains("3 of 3 ★")
+}
+
+test "par with U's help earns no star, and playing the crypt again does" {
+  var player = after_keys(0, [])
+  player.wait_to_the_stairs()
+  expect player.play([right]).contains("Score: 2 barrels.")
+  screen = player.play(["u", "\r", "d"])
+  expect screen.contains("Score: 3 barrels.") and not screen.contains("star!")
+
+  menu = player.press("rq")
+  expect menu.contains("3 of 3") and starred(menu) == []
+  _ = player.press("\r\r")
+  player.wait_to_the_stairs()
+  expect player.play(["d"]).contains("You earn a star!")
+  expect starred(player.press("q")) == ["The Buttery"]
 }
