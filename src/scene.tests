@@ -303,6 +303,14 @@ test "every frame of a walkthrough shows all of the stone, and all of the keeper
 
   for _ in 0..30 { app.watch() }
   expect app.game.score() == stages[number].par and app.motion.keeper == door(app.game)
+
+  // So does the picture after each U, all the way back to the start, wherever he had looked.
+  while app.game.ticks > 0 {
+    app.look(:right, right_edge(app.game))
+    app.take_back()
+    app.check()
+    expect app.motion.keeper == Spot { x: 7 * app.game.keeper, y: app.game.feet() }
+  }
 }
 
 fn any_barrel(edit rng: random.Rng) -> Barrel {

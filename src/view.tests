@@ -997,3 +997,49 @@ test "par with U's help earns no star, and playing the crypt again does" {
   expect player.play(["d"]).contains("You earn a star!")
   expect starred(player.press("q")) == ["The Buttery"]
 }
+
+// Expects 20 rows of picture between the header and three whole rows of text.
+fn expect_to_fit(app: App) {
+  has_colors = each(false, true)
+  var shown = copy app, session = ui.Session((80, 24))
+  frame =
+    session.render((edit provider) => with ui.View = edit provider { show(edit shown, has_colors) })
+
+  text = frame.text()
+  lines = text.lines()
+  expect lines.size == 24 and not text.replace("hurries by…", "").contains("…")
+  if has_colors { expect lines.count(line => line == "▀".repeat(80)) == 20 }
+}
+
+test "every kind of screen fits 80 by 24, with a picture of the same height, and names its keys" {
+  (keys, help) = each(
+    ("", "Enter begin (or P)  ←→ look around  U take back  R restart  Q menu"),
+    ("u", "Nothing to take back.  Enter begin (or P)  ←→ look around  R restart  Q menu"),
+    ("\r", "←→ hop  A D paddle  ↓ stopper  ↑ cut rope  F hurry  W wait  U take back  P pause"),
+    (
+      "\r{left}u",
+      "Waiting won't help.  ←→ hop  A D paddle  ↓ pull  ↑ cut  F hurry  U back  P pause",
+    ),
+    ("\rdu", "Paused.  Enter resume (or P)  ←→ look around  U take back  R restart  Q menu"),
+    ("\r{right}{up}dddw", "F hurry  W wait  U take back  P pause"),
+  )
+  var player = Player(0)
+  _ = player.press(keys)
+  expect player.last_row().ends_with(help)
+  expect_to_fit(player.app)
+}
+
+test "the closing lines fit, and name their keys" {
+  (keys, next) = each((down, "try again"), ("{right}{up}{left}", "go on"))
+  var player = after_keys(0, [keys])
+  player.paddle_out()
+  expect player.last_row() == "Enter {next}  U take back  R restart  Q menu"
+  expect_to_fit(player.app)
+}
+
+test "any forecast is given in full, in whole seconds rounded up" {
+  for ticks in 1..=1800 {
+    text = forecast_text(:safe(ticks))
+    expect text == "W waits {(ticks + 9) / 10} s" and text.size <= "Waiting won't help.".size
+  }
+}
