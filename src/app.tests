@@ -6,6 +6,8 @@ fn is_allowed(take game: Game, action: Action) -> Bool {
   true
 }
 
+fn wrecks(game: Game) -> Int { game.places.count(place => place is :sunk(_)) }
+
 // Lists every moment from now until the attempt is lost, and then looks through them.
 fn plain_forecast(take game: Game, action: Action) -> Forecast {
   var moments = List<Game>()
@@ -16,7 +18,7 @@ fn plain_forecast(take game: Game, action: Action) -> Forecast {
 
   first = moments.find_where(moment => is_allowed(moment, action)) else return :hopeless
   is_safe = moments[1..first + 1].all(moment => {
-    not moment.is_under_water() and moment.places == moments[0].places
+    not moment.is_under_water() and wrecks(moment) == wrecks(moments[0])
   })
 
   if is_safe { :safe(first) } else { :unsafe }

@@ -6,16 +6,53 @@ import ./game { Action, Game }
 // be allowed only after his head had gone under or a barrel had sunk.
 pub type Forecast = safe(ticks: Size) | unsafe | hopeless
 
+fn after_a_tick(take game: Game) -> Game {
+  game.tick()
+  game
+}
+
+// The game after that many ticks with no key pressed.
+pub spec fn after_ticks(game: Game, ticks: Int) -> Game {
+  if ticks <= 0 { game } else { after_a_tick(after_ticks(game, ticks - 1)) }
+}
+
+pub spec fn first_allows(game: Game, action: Action, ticks: Int) -> Bool {
+  after_ticks(game, ticks).allows(action)
+    and every sooner in 0..ticks { not after_ticks(game, sooner).allows(action) }
+}
+
+// After every one of those ticks his head is above water, and each barrel is still where it was.
+spec fn is_harmless(game: Game, ticks: Int) -> Bool {
+  every tick in 1..=ticks {
+    not after_ticks(game, tick).is_under_water() and after_ticks(game, tick).places == game.places
+  }
+}
+
 pub fn forecast_for(game: Game, action: Action) -> Forecast {
   require game.flood.spring > 0  // In still water the attempt might never end, and nor would this.
+  claim match result {
+    :safe(ticks) => first_allows(game, action, ticks) and is_harmless(game, ticks)
+    :unsafe => any ticks: Size {
+      first_allows(game, action, ticks) and not is_harmless(game, ticks)
+    }
+    :hopeless => every ticks: Size { not after_ticks(game, ticks).allows(action) }
+  }
 
   var future = copy game, is_safe = true
   while future.ending is none {
+    invariant future.ticks >= game.ticks and future == after_ticks(game, future.ticks - game.ticks)
+    invariant every sooner in 0..future.ticks - game.ticks {
+      not after_ticks(game, sooner).allows(action)
+    }
+
+    invariant is_safe == is_harmless(game, future.ticks - game.ticks)
+    invariant if is_safe { future.places == game.places }
+
     ticks = future.ticks - game.ticks
     future.act(action) catch _ {
-      sunk = barrels_sunk(future)
+      // Time changes a barrel's place only by sinking it.
       future.tick()
-      if future.is_under_water() or barrels_sunk(future) > sunk { is_safe = false }
+      if future.is_under_water() or future.places != game.places { is_safe = false }
       continue
     }
 
@@ -24,5 +61,3 @@ pub fn forecast_for(game: Game, action: Action) -> Forecast {
 
   :hopeless
 }
-
-fn barrels_sunk(game: Game) -> Int { game.places.count(place => place is :sunk(_)) }

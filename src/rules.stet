@@ -201,7 +201,7 @@ spec fn has_paddled(before: Game, after: Game, side: Side) -> Bool {
     }
 }
 
-spec fn Game.allows(self, action: Action) -> Bool {
+pub spec fn Game.allows(self, action: Action) -> Bool {
   @ending is none and match action {
     :hop(side) => @can_hop(side)
     :paddle(side) => @can_paddle(side)
