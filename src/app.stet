@@ -1,6 +1,8 @@
 // The state of the whole program, and what the player can do to it. It knows nothing of the screen.
+part app_rules
+
 import ./crypts { Stage, stages }
-import ./forecast { Forecast, forecast_for }
+import ./forecast { Forecast, after_ticks, forecast_for, is_safe_in }
 import ./game { Action, Game, Refusal, Side }
 import ./motion { Motion, bay_width }
 
@@ -23,7 +25,8 @@ pub type StageNumber = Int where 0 <= it < stages.size
 // A move, and the moment that taking it back returns to. That has its `motion`, since the frame
 // decides when the next tick comes. The App is copied at every event, so the earlier moves are a
 // shared chain and not a list.
-pub data Move { action: Action, game: Game, motion: Motion, earlier: Frozen<Move>? }
+pub type Move { action: Action, game: Game, motion: Motion, earlier: Frozen<Move>? }
+  claim if @earlier is some(move) { move.game.ending is none }
 
 // `move` has the moment when W was pressed, and is to be made `ticks` after it.
 pub data Wait { move: Move, ticks: Size }
@@ -68,15 +71,50 @@ pub type App {
     }
   }
 
-  // Nothing that opens the menu or stays in it changes an attempt that's under way, or a best
-  // score.
+  // An escape that's worth a star is never left without one.
+  claim if is_worth_a_star(@game, @number, @has_gone_back) { @stars[@number] }
+
+  // No star is lost, and one is gained only by such an escape from that crypt.
+  claim every method {
+    every number, had in old @stars {
+      @stars[number] == had
+        or (not had and number == @number and is_worth_a_star(@game, number, @has_gone_back))
+    }
+  }
+
+  // An attempt goes forward, or back to a moment that it had, or makes way for a new one. No move
+  // is lost or made up, and only going back counts against a star.
+  claim every pub method {
+    goes_on_from(old self, self) or goes_back_from(old self, self) or @is_new()
+  }
+
+  // There's always something left to play at a moment that he can go back to.
+  claim if @last_move is some(move) { move.game.ending is none }
+
+  // Nothing that opens the menu or stays in it changes an attempt that's under way, its moves, a
+  // best score or a star.
   claim every pub method {
     if @mode == :menu {
       @best == old @best
+        and @stars == old @stars
         and if (old self).is_under_way() {
-          @is_under_way() and @number == old @number and identical(@game, old @game)
+          @is_under_way()
+            and @number == old @number
+            and identical(@game, old @game)
+            and @last_move == old @last_move
         }
     }
+  }
+
+  // During a wait, nothing but time has passed since W was pressed, and no more than was forecast.
+  claim if @mode is :waiting(wait) {
+    waited = @game.ticks - wait.move.game.ticks
+    is_safe_in(wait.move.game, wait.move.action, wait.ticks)
+      and wait.move.game.ending is none
+      and 0 <= waited <= wait.ticks
+      and @game == after_ticks(wait.move.game, waited)
+      and @last_move == wait.move.earlier
+      and @refusal is none
   }
 
 spec fn is_a_record(game: Game, was: Int?, now: Int?) -> Bool {
@@ -89,6 +127,7 @@ spec fn is_a_record(game: Game, was: Int?, now: Int?) -> Bool {
 
 pub fn App.new(number: StageNumber = 0) -> App {
   claim every best in result.best { best is none }
+  claim every has_star in result.stars { not has_star }
 
   game = Game(stages[number].crypt)
   motion = Motion(game)
@@ -110,7 +149,13 @@ pub fn App.total_score(self) -> Int { @best.sum(score => score else 0) }
 pub fn App.is_under_way(self) -> Bool { @has_begun and @game.ending is none }
 
 pub fn App.earns_a_star(self) -> Bool {
-  @game.ending == :escaped and @game.score() >= @stage().par and not @has_gone_back
+  claim result == is_worth_a_star(@game, @number, @has_gone_back)
+
+  not @has_gone_back and has_made_par(@game, @number)
+}
+
+fn has_made_par(game: Game, number: StageNumber) -> Bool {
+  game.ending == :escaped and game.score() >= stages[number].par
 }
 
 // The hop or the paddle whose refusal is showing.
@@ -123,6 +168,8 @@ fn App.blocked_move(self) -> Action? {
 pub fn App.forecast(self) -> Forecast? { forecast_for(@game, try @blocked_move()) }
 
 fn App.enter(edit self, number: StageNumber, mode: Mode) {
+  proved require mode is :menu | :paused
+
   self = App { ..App(number), best: @best, stars: @stars, mode }
 }
 
@@ -176,6 +223,12 @@ pub fn App.look(edit self, side: Side, middle: Int) { @focus = middle + side.ste
 // Any action ends a hurry, even one that's refused.
 pub fn App.act(edit self, action: Action) {
   claim if @refusal is some(refusal) { @game.is_true_to_the_hand(action, refusal) }
+  claim @game == after_doing(old @game, action) and @mode == :playing
+  claim if (old @game).allows(action) {
+    @last_move is some(move) and move.value == (old self).move_from_here(action)
+  } else {
+    @last_move == old @last_move and @refusal is not none and @refused_action == action
+  }
 
   @make(@move_from_here(action))
 }
@@ -185,6 +238,8 @@ fn App.move_from_here(self, action: Action) -> Move {
 }
 
 fn App.make(edit self, take move: Move) {
+  proved require if @game.ending is none { move.game.ending is none }
+
   @mode = :playing
   @refusal = none
   @taken_back = none
@@ -197,11 +252,19 @@ fn App.make(edit self, take move: Move) {
 
   @last_move = Frozen.of(move)
   if @game.ending == :escaped { @best[@number] = max(@game.score(), @best[@number] else 0) }
-  if @earns_a_star() { @stars[@number] = true }
+  if not @has_gone_back and has_made_par(@game, @number) { @stars[@number] = true }
 }
 
 // A wait clears the refusal, so there's nothing for a second W to do.
 pub fn App.begin_wait(edit self) {
+  claim match (old self).forecast() {
+    some(:safe(0)) => has_made_a_move(old self, self) and @last_move?.action == old @refused_action
+    some(:safe(ticks)) => @game == old @game
+      and old @refused_action is some(action)
+      and @mode == :waiting(Wait { move: (old self).move_from_here(action), ticks })
+    else => identical(self, old self)
+  }
+
   action = @blocked_move() else return
   :safe(ticks) = forecast_for(@game, action) else return
   if ticks == 0 { return @act(action) }
@@ -212,10 +275,30 @@ pub fn App.begin_wait(edit self) {
 }
 
 pub fn App.finish_wait(edit self) {
-  while @mode is :waiting(_) { @next_frame() }
+  claim if old @mode is :waiting(wait) { @has_seen_out(wait) } else { identical(self, old self) }
+
+  while @mode is :waiting(_) {
+    invariant if old @mode is :waiting(wait) {
+      @mode == old @mode or @has_seen_out(wait)
+    } else {
+      identical(self, old self)
+    }
+
+    invariant @game.ticks >= (old @game).ticks and @has_gone_back == old @has_gone_back
+
+    @next_frame()
+  }
 }
 
 pub fn App.take_back(edit self) {
+  claim @best == old @best and @stars == old @stars and @number == old @number
+  claim if old @last_move is not none or old @game.ticks > 0 {
+    goes_back_from(old self, self)
+  } else {
+    mode = if old @mode is :waiting(_) { Mode.playing } else { old @mode }
+    identical(self, App { ..old self, taken_back: :nothing, mode })
+  }
+
   if copy @last_move is some(move) {
     @go_back(move.game, move.motion, :move(move.action))
     @last_move = move.earlier
@@ -229,6 +312,8 @@ pub fn App.take_back(edit self) {
 }
 
 fn App.go_back(edit self, game: Game, motion: Motion, taken_back: TakenBack) {
+  proved require game.ending is none
+
   @motion = motion.at_rest(game)
   @focus = @motion.keeper.x + lookahead
   @game = game
@@ -255,9 +340,28 @@ fn App.ticks_due(self) -> Int {
 }
 
 pub fn App.next_frame(edit self) {
+  claim @number == old @number and @highlighted == old @highlighted
+  claim @has_begun == old @has_begun and @has_gone_back == old @has_gone_back
+  claim @game.ticks >= (old @game).ticks
+
+  // A wait goes on until it makes its move, and nothing else here makes one.
+  claim if old @mode is :waiting(wait) {
+    (@mode == old @mode and wait.ticks_left(@game) > 0) or @has_seen_out(wait)
+  } else {
+    @last_move == old @last_move and @mode is not :waiting(_)
+  }
+
   if @mode is :menu | :paused { return }
 
-  for _ in 0..@ticks_due() { @game.tick() }
+  for done in 0..@ticks_due() {
+    invariant if @mode is :waiting(wait) {
+      waited = (old @game).ticks - wait.move.game.ticks + done
+      @game.ticks == (old @game).ticks + done and @game == after_ticks(wait.move.game, waited)
+    }
+
+    @game.tick()
+  }
+
   if @mode == :hurrying and @game.is_under_water() { @mode = :playing }
   if @refusal is some(:stuck(number, _)) and @game.places[number] is not :bay(_) { @refusal = none }
 

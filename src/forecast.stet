@@ -16,9 +16,15 @@ pub spec fn after_ticks(game: Game, ticks: Int) -> Game {
   if ticks <= 0 { game } else { after_a_tick(after_ticks(game, ticks - 1)) }
 }
 
-pub spec fn first_allows(game: Game, action: Action, ticks: Int) -> Bool {
-  after_ticks(game, ticks).allows(action)
-    and every sooner in 0..ticks { not after_ticks(game, sooner).allows(action) }
+// For that many ticks the attempt goes on, and the move is refused.
+spec fn is_refused_for(game: Game, action: Action, ticks: Int) -> Bool {
+  every sooner in 0..ticks {
+    after_ticks(game, sooner).ending is none and not after_ticks(game, sooner).allows(action)
+  }
+}
+
+spec fn first_allows(game: Game, action: Action, ticks: Int) -> Bool {
+  is_refused_for(game, action, ticks) and after_ticks(game, ticks).allows(action)
 }
 
 // After every one of those ticks his head is above water, and each barrel is still where it was.
@@ -28,10 +34,14 @@ spec fn is_harmless(game: Game, ticks: Int) -> Bool {
   }
 }
 
+pub spec fn is_safe_in(game: Game, action: Action, ticks: Int) -> Bool {
+  first_allows(game, action, ticks) and is_harmless(game, ticks)
+}
+
 pub fn forecast_for(game: Game, action: Action) -> Forecast {
   require game.flood.spring > 0  // In still water the attempt might never end, and nor would this.
   claim match result {
-    :safe(ticks) => first_allows(game, action, ticks) and is_harmless(game, ticks)
+    :safe(ticks) => is_safe_in(game, action, ticks)
     :unsafe => any ticks: Size {
       first_allows(game, action, ticks) and not is_harmless(game, ticks)
     }
@@ -41,10 +51,7 @@ pub fn forecast_for(game: Game, action: Action) -> Forecast {
   var future = copy game, is_safe = true
   while future.ending is none {
     invariant future.ticks >= game.ticks and future == after_ticks(game, future.ticks - game.ticks)
-    invariant every sooner in 0..future.ticks - game.ticks {
-      not after_ticks(game, sooner).allows(action)
-    }
-
+    invariant is_refused_for(game, action, future.ticks - game.ticks)
     invariant is_safe == is_harmless(game, future.ticks - game.ticks)
     invariant if is_safe { future.places == game.places }
 

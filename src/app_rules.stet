@@ -1,0 +1,60 @@
+// The terms that App's claims about moves, waits and stars are written in.
+part of app
+
+spec fn is_worth_a_star(game: Game, number: StageNumber, has_gone_back: Bool) -> Bool {
+  game.ending == :escaped
+    and game.places.count(place => place is :out) >= stages[number].par
+    and not has_gone_back
+}
+
+spec fn App.is_new(self) -> Bool {
+  @game == App(@number).game and @last_move is none and not @has_begun and not @has_gone_back
+}
+
+spec fn goes_on_from(before: App, after: App) -> Bool {
+  after.number == before.number
+    and after.has_gone_back == before.has_gone_back
+    and after.game.ticks >= before.game.ticks
+    and (after.last_move == before.last_move or has_made_a_move(before, after))
+}
+
+// There's one more move. It keeps the moment just before it, or the one that its wait began at.
+spec fn has_made_a_move(before: App, after: App) -> Bool {
+  if before.mode is :waiting(wait) and after.has_seen_out(wait) { return true }
+
+  after.last_move is some(move)
+    and move.earlier == before.last_move
+    and move.game == before.game
+    and move.motion == before.motion
+    and after.game == after_doing(before.game, move.action)
+}
+
+// The game is just what waiting by hand and then pressing the key would have made it.
+spec fn App.has_seen_out(self, wait: Wait) -> Bool {
+  @game == after_doing(after_ticks(wait.move.game, wait.ticks), wait.move.action)
+    and @last_move is some(move)
+    and move.value == wait.move
+    and @mode == :playing
+    and @refusal is none
+}
+
+fn after_doing(take game: Game, action: Action) -> Game {
+  _ = game.act(action) catch _ {}
+  game
+}
+
+// It's paused at the moment that the last move kept, or at the start if there was none.
+spec fn goes_back_from(before: App, after: App) -> Bool {
+  after.number == before.number
+    and after.mode == :paused
+    and after.is_under_way()
+    and after.refusal is none
+    and after.has_gone_back
+    and if before.last_move is some(move) {
+      after.game == move.game
+        and after.motion.frame == move.motion.frame
+        and after.last_move == move.earlier
+    } else {
+      after.game == App(after.number).game and after.motion.frame == 0 and after.last_move is none
+    }
+}
