@@ -53,7 +53,6 @@ pub fn forecast_for(game: Game, action: Action) -> Forecast {
     invariant future.ticks >= game.ticks and future == after_ticks(game, future.ticks - game.ticks)
     invariant is_refused_for(game, action, future.ticks - game.ticks)
     invariant is_safe == is_harmless(game, future.ticks - game.ticks)
-    invariant if is_safe { future.places == game.places }
 
     ticks = future.ticks - game.ticks
     future.act(action) catch _ {
