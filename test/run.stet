@@ -1,6 +1,6 @@
 // Types into the built program, PROGRAM, on a terminal of its own, and checks what it draws.
 //
-// Keep this to starting, a key or two and quitting. Test whole screens with a ui.Session.
+// Keep this to starting, one long attempt and quitting. Test whole screens with a ui.Session.
 import exec
 import net
 import settings
@@ -31,6 +31,14 @@ fn main() {
   wait_for(terminal, edit screen, "Barrels in the Crypt")
   terminal.add("\r\r\x1b[C".bytes)
   wait_for(terminal, edit screen, "Roped down")
+
+  // About as many moves as a held key makes in a whole attempt, and then all the way back.
+  terminal.add(("\x1b[A" + "da".repeat(1500) + "p").bytes)
+  wait_for(terminal, edit screen, "Enter resume")
+  terminal.add("u".repeat(3001).bytes)
+  wait_for(terminal, edit screen, "Took back cutting the rope.")
+  terminal.add("uuu".bytes)
+  wait_for(terminal, edit screen, "Nothing to take back.")
   terminal.add("qq".bytes)
 
   // Read to the end, since it can't end while the terminal's buffer is full.
