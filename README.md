@@ -1,6 +1,6 @@
 # Barrels in the Crypt
 
-A game for the terminal. The water is rising in an old crypt, and the cellar keeper can't swim. Hop between barrels, paddle them over sills and under arches, and get to the stairs before the water gets to the red mark. You score a point for each barrel that you bring out, if you get out too. There are five crypts.
+A game for the terminal. The water is rising in an old crypt, and the cellar keeper can't swim. Hop between barrels, paddle them over sills and under arches, and get to the stairs before the water gets to the red mark. You score a point for each barrel that you bring out, if you get out too. There are five crypts, and each has a star for escaping with its par without taking anything back.
 
     stet build
     tmp/main
@@ -14,6 +14,8 @@ It's made for 80 columns by 24 rows or more, with 256 colors or more. With fewer
 | ↓ | Pull your barrel's stopper, or plug it again. It sinks lower while the stopper is out, for good |
 | ↑ | Cut the rope that holds your barrel down |
 | F | Hurry the water, until you next act |
+| W | After a hop or a paddle is refused, wait until it's allowed and then make it. The forecast says how long that is, or that waiting isn't safe or won't help, and then W does nothing |
+| U | Take back your last move, as often as you like, even once the attempt is over |
 | P | Pause. The arrows then look around |
 | R | Start this crypt again |
 | Q | Go to the menu, and from there quit. Your attempt is kept until you press Enter on another crypt |
@@ -21,7 +23,7 @@ It's made for 80 columns by 24 rows or more, with 256 colors or more. With fewer
 Heights are in hands, and a hand is one pixel, or half a row. A barrel is 7 hands tall, and dips 2 under the keeper, who needs 3 to crouch in and can hop up 4. It can be paddled up the stairs once its top, with nobody on it, would be level with the lowest one.
 
 ## What's proved
-These hold in any crypt, and not just the five. They're about calls that return, so they don't rule out a panic.
+These hold in any crypt, and not just the five. They're about calls that return, so they don't rule out a panic. Those about the water, the barrels and the keeper are about time that runs forward, and only U turns it back.
 
 **The crypt**
 - An attempt starts with the floors, sills, arches, grates, water and barrels that are in the crypt's plan. The stone never moves.
@@ -41,14 +43,24 @@ These hold in any crypt, and not just the five. They're about calls that return,
 - A hop is allowed exactly when there's a barrel, a sill that he can wade or the stairs, next to him or past one bay with nothing to stand on, and he has the reach and the headroom for the bay that he lands in and any that he leaps.
 - Paddling is allowed exactly when every barrel in his line can move, and it moves just those. Pulling a stopper or cutting a rope changes only the barrel under him. An action that's refused changes nothing in the crypt.
 - A refusal that gives a number gives the true one: how far out of reach the first thing in a hop's way is, or how far the barrel that it names, which is in his line, is from clearing the next floor, arch or landing. Putting it into words is only tested.
-- His breath lasts 60 ticks with his head under, and comes back twice as fast. An attempt is lost exactly when it runs out or the water gets to the red mark. Once an attempt is over, nothing changes it.
+- His breath lasts 60 ticks with his head under, and comes back twice as fast. An attempt is lost exactly when it runs out or the water gets to the red mark. Once an attempt is over, neither time nor a move changes it.
 
 **The score**
 - The score is the number of barrels that are out if the keeper escaped, and otherwise 0.
 - A crypt's best score changes only to a higher one that he has just escaped with, and no escape is left out of it. Showing the scores is only tested.
+- A crypt gains a star exactly when he escapes it with par or more, in an attempt that has never gone back. No star is ever lost.
+
+**Taking back**
+- Each move that isn't refused keeps the moment just before it, or the moment when W was pressed if W made it. Nothing else adds one, and they're lost only by being taken back or along with the whole attempt.
+- U returns to the last moment that was kept, with the same water, barrels, keeper and breath, and the next tick as near as it was. With none left it returns to the crypt's start. The attempt is then under way and paused, with no refusal.
+- With no move left and no time gone, U changes nothing, except that it stops a wait. It never changes a best score or a star.
+
+**Waiting**
+- A forecast of a safe wait gives the first tick that allows the move, and after every tick up to that one his head is above water and no barrel has sunk. "Isn't safe" means that the move would be allowed, but not in that way. "Won't help" means that it never would.
+- W changes nothing unless the forecast is safe. A wait that isn't stopped can end only by making its move, in just the game that waiting that many ticks and pressing the key gives, with play at the ordinary pace. That it does end, and how soon, is only tested.
 
 **The menu**
-- Opening the menu or moving through it changes no best score, and no attempt that's under way.
+- Opening the menu or moving through it changes no best score or star, and no attempt that's under way or its moves.
 - Leaving it by that attempt's crypt changes nothing but to pause the game. Leaving it by another opens that one, not yet begun.
 
 **The picture**
@@ -59,6 +71,9 @@ These hold in any crypt, and not just the five. They're about calls that return,
 - That water does spill over sills and trickle through grates, and how fast.
 - That each crypt can be escaped with its par at two keys a second, both by the rules alone and from the keyboard.
 - Which reason is given for a refusal.
+- When a forecast is shown, that it's about the move that was refused, and its words and seconds.
+- That a wait takes under two seconds, and that other keys stop it.
+- That the same keys give the same game after U, and that the picture then shows that moment at once, with the keeper in view.
 - That the gauges show the truth: what his barrel draws until it sinks, his breath, and the hands to go to the red mark.
 - The rest of the picture: that figures get to their spots, that the stone never hides the keeper, and that he stays crouched until he's clear of an arch.
 - The keys, with Caps Lock on or off, the pace, the text on the screen, and what the menu shows, including that it starts the crypt that it names.
@@ -66,6 +81,7 @@ These hold in any crypt, and not just the five. They're about calls that return,
 ## What's checked at run time
 - Indexes and arithmetic that the compiler can't show to be safe.
 - That a crypt's plan makes sense: each room has room for a barrel with the keeper on it, every barrel can float, no sill is below a floor beside it, and he starts where he can crouch.
+- That a forecast is only made in a crypt whose spring runs. In still water it might never finish.
 
 ## The code
 | File in src/ | What it has |
@@ -74,5 +90,7 @@ These hold in any crypt, and not just the five. They're about calls that return,
 | crypt.stet, crypts.stet | What a crypt is made of, and the five of them |
 | game.stet | The rules of one attempt |
 | rules.stet | The same rules again, as the terms that game.stet's claims use |
-| app.stet, view.stet, main.stet | The menu and the pace, the text and the keys, and the terminal |
+| forecast.stet | What waiting would do for a refused move |
+| app.stet, app_rules.stet | The menu, the pace, taking back, waiting and the stars, and the terms that their claims use |
+| view.stet, main.stet | The text and the keys, and the terminal |
 | motion.stet, scene.stet, picture.stet | Animation, painting, and pixels |
