@@ -91,9 +91,19 @@ test "U, W, the forecast, the best score and the star agree with a plain model" 
   set_time_limit(120s)
   actions = [Action.paddle(:right), :cut_rope, :hop(:right), :hop(:left), :paddle(:left), :stopper]
   var rng = random.new(seed), model = Model {}
-  var app = App(rng.below(stages.size))
+  (has_a_head_start, takes_back) = (rng.below(2) == 0, rng.below(2) == 0)
+  var app = App(if has_a_head_start { 0 } else { rng.below(stages.size) })
   app.toggle_pause()
-  takes_back = rng.below(2) == 0
+
+  // Random moves almost never make par, so half of the runs begin near The Buttery's stairs.
+  if has_a_head_start {
+    for action in [Action.hop(:right), :cut_rope, :hop(:left)] { model.act(edit app, action) }
+    while app.game.barrels_out() < 2 {
+      model.act(edit app, :paddle(:right))
+      model.wait(edit app)
+    }
+  }
+
   for _ in 0..80 {
     if app.game.ending is not none and takes_back {
       model.take_back(edit app)
