@@ -1,7 +1,7 @@
 # Notes
 
 ## Open questions about the spec
-- Should an attempt that U has taken all the way back to the start be able to earn a star? It's then just like a new one, but something was taken back in it, so for now it can't, even if that was only time. R starts one that can.
+None.
 
 ## Rules that must always hold
 1. No water disappears, and none appears but what the spring pours in. It's counted in whole units.
@@ -18,6 +18,7 @@
 12. Taking back gives me exactly a moment that this attempt really had, and the same keys from there give the same game. It's the only way that time runs backward, so rule 4 is about time that runs forward.
 13. The forecast is true, and W gives just what waiting by hand and then pressing the key would.
 14. I never lose a best score or a star, and never get a star with U's help.
+15. A barrel that's set to fill never draws more than its number, so S never sinks a barrel.
 
 ## Other rules
 - The water rises in real time, with keys to pause it and to hurry it.
@@ -27,6 +28,12 @@
 - Barrels and the keeper push no water aside, and a doorway holds none of its own: it has the level of the chamber on its left.
 - A chamber's level is rounded down to whole hands, so one unit taken from still water can lower it by a hand. Barrels drink before water runs on, so a chamber that's spilling stays up to its sill.
 - Empty, cider, ale and wine barrels draw 1, 2, 3 and 4 hands. An open barrel takes one unit from its chamber in each tenth of a second, and 8 units sink it by a hand. Aground, it fills no higher than the water around it.
+- S pulls the stopper of his barrel, if it isn't out already, and sets it to fill to one hand more than its gauge shows. If it's already set to fill, S raises its number by one. Each barrel has its own number.
+  - It fills as any open barrel does, and waits with its stopper out where the water is too shallow. The stopper goes back in the very tick that it comes to draw its number, wherever he is.
+  - ↓ plugs it at once, and its number is forgotten.
+  - An S that would make the number 7 is refused with "Another hand would sink this barrel." So a barrel that ↓ has opened, and that already draws 6, stays open and goes on to sink.
+  - While his barrel is set to fill, its gauge's row says "Filling to 3 hands." in place of the warning that it will sink.
+  - S works only in play, and The Low Arch's briefing tells of it.
 - A barrel that comes to draw 7 hands breaks up on the floor. It keeps its water, is in nobody's way, and can't be brought out.
 - A rope or an arch holds a barrel below the height that it would float at, and the floor holds it above.
 - The keeper hops over one empty bay, but no more. He dives for a barrel at any depth, but only steps on a sill that's under 3 hands of water or less.
@@ -39,11 +46,11 @@
   - It's "Waiting isn't safe." if the move would become allowed before the attempt is lost, but not in that way, and otherwise "Waiting won't help."
 - W acts only when the forecast names it. It runs time on, for two seconds of real time at most, and makes the move at the first tick that allows it. Play then goes on at the ordinary pace, even if it was hurried.
 - W does nothing during a wait. Any other key of play stops the wait there, without the move, and then does its usual job.
-- A move is a hop, a paddle, a pull or plug of a stopper, or a cut, that wasn't refused. U returns to the moment just before the last one, or to when W was pressed if W made it. With no move left it goes to the crypt's start, and if no time has gone either, it says "Nothing to take back." and changes nothing.
+- A move is a hop, a paddle, a pull or plug of a stopper, an S or a cut, that wasn't refused. A stopper that goes back by itself isn't one. U returns to the moment just before the last one, or to when W was pressed if W made it. With no move left it goes to the crypt's start, and if no time has gone either, it says "Nothing to take back." and changes nothing.
 - U works in play, while paused and once the attempt is over, but not in the menu. It leaves the attempt under way and paused, with every figure at rest and the keeper in view. Until play resumes, the screen shows what was taken back and his gauges, in place of the briefing.
 - An attempt keeps all of its moves, even through the menu, until it's restarted or dropped, or left after it's over.
 - An escape counts toward the best score even after U, and taking it back leaves that best and any star.
-- An escape with par or more earns its crypt a star, if nothing was taken back in that attempt. The closing lines say so each time, and the menu shows it.
+- An escape with par or more earns its crypt a star, if nothing was taken back in that attempt. One that U has taken all the way back to its start earns none, even if only time was taken back, and R starts one that can. The closing lines say so each time, and the menu shows it.
 - The keeper and the barrels are steered around the stone, and it hides a barrel's spray. So the stone never hides the keeper, and he stays crouched while any part of him is under a low arch.
 - An attempt is lost when the water in the last chamber gets to the red mark.
 - An attempt is under way from when it's begun until it's over or restarted, and again if its ending is taken back. Only one is kept. The menu marks its crypt, and says whether Enter will resume it or drop it.
