@@ -21,33 +21,59 @@ pub table Cargo | draft: Int {
 // Where a barrel lies: the stone below it and above it, and the water's level.
 pub data Berth { floor: Height, roof: Height, level: Size }
 
+// A barrel that's `filling_to` a number of hands is open, and plugs itself when it draws that many.
+pub type Stopper = plugged | out | filling_to(Int)
+
 // `rope` is the length of the rope that ties it to the floor.
 pub type Barrel {
   pub readonly cargo: Cargo,
   pub readonly rope: Height?,
   pub readonly water: Size = 0,
-  pub readonly is_open: Bool = false,
+  pub readonly stopper: Stopper = :plugged,
 }
   // A barrel only takes on water while its stopper is out, and never gets lighter.
   claim every method {
-    @cargo == old @cargo and (@water == old @water or (@water > old @water and old @is_open))
+    @cargo == old @cargo
+      and (@water == old @water or (@water > old @water and (old self).is_open()))
   }
+
+  // One that's set to fill hasn't got to its number yet, and will still float when it has.
+  claim if @stopper is :filling_to(hands) { @hands_drawn() < hands <= 6 }
 
 pub fn Barrel.new(cargo: Cargo, rope: Height? = none) -> Barrel { Barrel { cargo, rope } }
 
-pub fn Barrel.toggle_stopper(edit self) { @is_open = not @is_open }
+pub fn Barrel.is_open(self) -> Bool { @stopper != :plugged }
+
+pub fn Barrel.toggle_stopper(edit self) {
+  @stopper = if @is_open() { :plugged } else { :out }
+}
+
+// Sets it to fill by one hand more, unless that would sink it. Returns whether it did.
+pub fn Barrel.let_in_a_hand(edit self) -> Bool {
+  hands = if @stopper is :filling_to(so_far) { so_far } else { @draft(is_ridden: false) }
+  if hands + 1 >= barrel_height { return false }
+  @stopper = :filling_to(hands + 1)
+  true
+}
 
 pub fn Barrel.cut_rope(edit self) { @rope = none }
 
 // Lets one unit in, if the stopper is out and the water outside is higher than the water inside.
 // Returns whether it did.
 pub fn Barrel.drink(edit self, berth: Berth) -> Bool {
-  claim result == (old @is_open and berth.level - berth.floor > (old @water) / 8)
-  claim @water == old @water + Int(result) and @rope == old @rope and @is_open == old @is_open
+  claim result == (old @stopper != :plugged and berth.level - berth.floor > (old @water) / 8)
+  claim @water == old @water + Int(result) and @rope == old @rope
+  claim @stopper == stopper_at(@hands_drawn(), old @stopper)
 
-  if not @is_open or berth.level <= berth.floor + @water / units_per_hand { return false }
+  if not @is_open() or berth.level <= berth.floor + @water / units_per_hand { return false }
   @water += 1
+  if @stopper == :filling_to(@draft(is_ridden: false)) { @stopper = :plugged }
   true
+}
+
+// Left alone, a stopper stays as it was, but goes back once its barrel draws what it was set to.
+pub spec fn stopper_at(hands_drawn: Int, was: Stopper) -> Stopper {
+  if was is :filling_to(hands) and hands_drawn >= hands { :plugged } else { was }
 }
 
 // How many hands below the surface its base is, when it floats freely.

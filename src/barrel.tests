@@ -47,3 +47,40 @@ test "a slack rope changes nothing, and a taut one keeps the barrel from dipping
     expect (barrel.base(deep, false), barrel.base(deep, true)) == (base, ridden_base)
   }
 }
+
+test "a barrel that's set to fill plugs itself with the unit that brings it to its number" {
+  (cargo, draft) = each((Cargo.empty, 1), (Cargo.cider, 2), (Cargo.ale, 3), (Cargo.wine, 4))
+  (head_start, hands) = (each(0, 1, 7), each(1..=6 - draft))
+  var barrel = after_drinking(head_start, Barrel(cargo), deep)
+  for _ in 0..hands { expect barrel.let_in_a_hand() }
+  for _ in head_start..8 * hands {
+    expect barrel.stopper == :filling_to(draft + hands)
+    expect barrel.drink(deep)
+  }
+
+  expect barrel.stopper == :plugged and barrel.draft(is_ridden: false) == draft + hands
+  expect not barrel.drink(deep)
+}
+
+test "a barrel that's set to fill stays open where the water is too shallow" {
+  var barrel = Barrel(:empty)
+  for _ in 0..2 { expect barrel.let_in_a_hand() }
+  for _ in 0..99 { _ = barrel.drink(Berth { ..deep, level: 1 }) }
+  expect barrel.water == 8 and barrel.stopper == :filling_to(3)
+
+  for _ in 0..99 { _ = barrel.drink(Berth { ..deep, level: 2 }) }
+  expect barrel.water == 16 and barrel.stopper == :plugged
+}
+
+test "no barrel can be set to fill to 7, whether it's plugged, open or already set to fill" {
+  var plugged = after_drinking(each(16, 23), Barrel(:wine), deep), filling = Barrel(:wine)
+  var open = copy plugged
+  open.toggle_stopper()
+  for _ in 0..2 { expect filling.let_in_a_hand() }
+
+  for was in [plugged, open, filling] {
+    var barrel = copy was
+    expect not barrel.let_in_a_hand()
+    expect barrel == was
+  }
+}

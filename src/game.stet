@@ -2,7 +2,10 @@
 // them. It knows nothing of the screen or the clock.
 part rules
 
-import ./barrel { Barrel, Berth, barrel_height, crouch_height, headroom, height_with, keeper_dip }
+import ./barrel {
+  Barrel, Berth, Stopper, barrel_height, crouch_height, headroom, height_with, keeper_dip,
+  stopper_at,
+}
 import ./crypt { Bay, Crypt }
 import ./flood { Chamber, Flood, Height, Wall, is_fed_through_a_gap }
 

@@ -3,7 +3,8 @@
 part of game
 
 spec fn could_become(was: Barrel, now: Barrel) -> Bool {
-  now.cargo == was.cargo and (now.water == was.water or (was.is_open and now.water > was.water))
+  now.cargo == was.cargo
+    and (now.water == was.water or (was.stopper != :plugged and now.water > was.water))
 }
 
 fn after_a_tick(take flood: Flood) -> Flood {
@@ -270,18 +271,25 @@ spec fn has_tended(before: Game, after: Game, action: Action) -> Bool {
       now = after.barrels[i]
       is_his = before.places[i] == :bay(before.keeper)
       now.water == was.water
-        and now.is_open == if is_his and action is :stopper { not was.is_open } else { was.is_open }
+        and now.stopper == if is_his { stopper_after(action, was) } else { was.stopper }
         and now.rope == if is_his and action is :cut_rope { none } else { was.rope }
     }
 }
 
+spec fn stopper_after(action: Action, was: Barrel) -> Stopper {
+  match action {
+    :stopper => if was.stopper is :plugged { :out } else { :plugged }
+    else => was.stopper
+  }
+}
+
 // Time moves no barrel, pulls no stopper and cuts no rope. A barrel that's in a bay may gain one
-// unit, and sink there.
+// unit, and sink there or plug itself.
 spec fn has_only_soaked(before: Game, after: Game) -> Bool {
   after.barrels.size == before.barrels.size and every i, was in before.barrels {
     (now, place) = (after.barrels[i], after.places[i])
     now.rope == was.rope
-      and now.is_open == was.is_open
+      and now.stopper == stopper_at(now.hands_drawn(), was.stopper)
       and if before.places[i] is :bay(bay) {
         now.water <= was.water + 1 and (place == :bay(bay) or place == :sunk(bay))
       } else {
@@ -297,7 +305,7 @@ spec fn has_drunk_if_it_could(before: Game, after: Game, number: Int) -> Bool {
   :bay(bay) = before.places[number] else return true
   (was, stone) = (before.barrels[number], before.bays[bay])
   chamber = left_by_the_barrels(before, after.barrels).chambers[stone.chamber]
-  not was.is_open
+  was.stopper is :plugged
     or after.barrels[number].water == was.water + 1
     or not flood.reaches(chamber, stone.floor + was.water / 8 + 1)
 }

@@ -161,7 +161,7 @@ fn paint_barrel(edit picture: Picture, game: Game, motion: Motion, number: Size)
     for x in spot.x + 2..spot.x + 4 { picture.put(x, y + 1, rgb(0x48b8f8), :thing) }
   }
 
-  if barrel.is_open {
+  if barrel.is_open() {
     picture.put(spot.x + 4, spot.y + barrel_height - 1, earth, :air)
     picture.put(spot.x + 5, spot.y + barrel_height + motion.frame / 2 % 4, foam, :thing)
   }

@@ -241,7 +241,7 @@ fn underfoot(game: Game) -> Text {
   barrel = game.barrels[number]
   draft = barrel.draft(is_ridden: false)
   gauge = "█".repeat(draft) + "·".repeat(barrel_height - draft)
-  stopper = if barrel.is_open { "STOPPER OUT! Sinks at {barrel_height}." } else { "Plugged." }
+  stopper = if barrel.is_open() { "STOPPER OUT! Sinks at {barrel_height}." } else { "Plugged." }
   rope = if barrel.rope is none { "" } else { " Roped down." }
   "Your {barrel.cargo.name} barrel draws [{gauge}] {hands(draft)}. {stopper}{rope}"
 }
@@ -260,7 +260,7 @@ fn taken_back_text(game: Game, taken_back: TakenBack) -> Text {
 }
 
 fn is_his_stopper_out(game: Game) -> Bool {
-  game.barrel_in(game.keeper) is some(number) and game.barrels[number].is_open
+  game.barrel_in(game.keeper) is some(number) and game.barrels[number].is_open()
 }
 
 fn explanation(game: Game, refusal: Refusal) -> Text {
