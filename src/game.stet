@@ -19,7 +19,7 @@ pub const full_breath = 60  // ticks
 // A barrel that has sunk lies in pieces on the floor, and is in nobody's way.
 pub type Place = bay(Size) | sunk(Size) | out
 pub type Ending = escaped | drowned | barred_in
-pub type Action = hop(Side) | paddle(Side) | stopper | cut_rope
+pub type Action = hop(Side) | paddle(Side) | stopper | fill | cut_rope
 
 pub table Side | step: Int {
   left         | -1
@@ -31,6 +31,7 @@ pub type Refusal =
   | over
   | no_barrel
   | no_rope
+  | would_sink
   | no_footing
   | no_headroom
   | out_of_reach(Int)
@@ -271,6 +272,7 @@ pub fn Game.act(edit self, action: Action) {
     :hop(side) => @hop(side)
     :paddle(side) => @paddle(side)
     :stopper => @barrels[@barrel_underfoot()].toggle_stopper()
+    :fill => if not @barrels[@barrel_underfoot()].let_in_a_hand() { fail Refusal.would_sink }
     :cut_rope => {
       number = @barrel_underfoot()
       if @barrels[number].rope is none { fail Refusal.no_rope }

@@ -207,6 +207,9 @@ pub spec fn Game.allows(self, action: Action) -> Bool {
     :hop(side) => @can_hop(side)
     :paddle(side) => @can_paddle(side)
     :stopper => @has_a_barrel_in(@keeper)
+    :fill => any i in 0..@places.size {
+      @places[i] == :bay(@keeper) and next_number(@barrels[i]) < 7
+    }
     :cut_rope => any i in 0..@places.size {
       @places[i] == :bay(@keeper) and @barrels[i].rope is not none
     }
@@ -216,7 +219,7 @@ pub spec fn Game.allows(self, action: Action) -> Bool {
 // Whether a refusal that gives a number gives the hands by which that action really missed.
 pub spec fn Game.is_true_to_the_hand(self, action: Action, refusal: Refusal) -> Bool {
   match refusal {
-    :over | :no_barrel | :no_rope | :no_footing | :no_headroom => true
+    :over | :no_barrel | :no_rope | :would_sink | :no_footing | :no_headroom => true
     :out_of_reach(hands) =>
       action is :hop(side) and hands > 0 and hands == @height_in_the_way(side) - (@top(@keeper) + 4)
     :stuck(number, snag) => action is :paddle(side)
@@ -259,7 +262,7 @@ spec fn has_done(before: Game, after: Game, action: Action) -> Bool {
   match action {
     :hop(side) => has_hopped(before, after, side)
     :paddle(side) => has_paddled(before, after, side)
-    :stopper | :cut_rope => has_tended(before, after, action)
+    :stopper | :fill | :cut_rope => has_tended(before, after, action)
   }
 }
 
@@ -279,8 +282,14 @@ spec fn has_tended(before: Game, after: Game, action: Action) -> Bool {
 spec fn stopper_after(action: Action, was: Barrel) -> Stopper {
   match action {
     :stopper => if was.stopper is :plugged { :out } else { :plugged }
+    :fill => :filling_to(next_number(was))
     else => was.stopper
   }
+}
+
+// One more than it's already set to fill to, or else one more than its gauge shows.
+spec fn next_number(barrel: Barrel) -> Int {
+  1 + if barrel.stopper is :filling_to(hands) { hands } else { barrel.hands_drawn() }
 }
 
 // Time moves no barrel, pulls no stopper and cuts no rope. A barrel that's in a bay may gain one

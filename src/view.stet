@@ -27,6 +27,8 @@ const action_keys: List<(Key, Action)> = [
   (:char('d'), :paddle(:right)),
   (:char('D'), :paddle(:right)),
   (:down, :stopper),
+  (:char('s'), :fill),
+  (:char('S'), :fill),
   (:up, :cut_rope),
 ]
 
@@ -241,7 +243,12 @@ fn underfoot(game: Game) -> Text {
   barrel = game.barrels[number]
   draft = barrel.draft(is_ridden: false)
   gauge = "█".repeat(draft) + "·".repeat(barrel_height - draft)
-  stopper = if barrel.is_open() { "STOPPER OUT! Sinks at {barrel_height}." } else { "Plugged." }
+  stopper = match barrel.stopper {
+    :plugged => "Plugged."
+    :out => "STOPPER OUT! Sinks at {barrel_height}."
+    :filling_to(goal) => "Filling to {hands(goal)}."
+  }
+
   rope = if barrel.rope is none { "" } else { " Roped down." }
   "Your {barrel.cargo.name} barrel draws [{gauge}] {hands(draft)}. {stopper}{rope}"
 }
@@ -253,6 +260,7 @@ fn taken_back_text(game: Game, taken_back: TakenBack) -> Text {
     :time => "Took back the time since the start."
     :move(:hop(side)) => "Took back a hop to the {side.name}."
     :move(:paddle(side)) => "Took back a paddle to the {side.name}."
+    :move(:fill) => "Took back letting in a hand."
     :move(:cut_rope) => "Took back cutting the rope."
     :move(:stopper) if is_his_stopper_out(game) => "Took back plugging the stopper."
     :move(:stopper) => "Took back pulling the stopper."
@@ -268,6 +276,7 @@ fn explanation(game: Game, refusal: Refusal) -> Text {
     :over => "It's over."
     :no_barrel => "You're not on a barrel."
     :no_rope => "This barrel isn't roped."
+    :would_sink => "Another hand would sink this barrel."
     :no_footing => "There's nothing to land on, and you can't swim."
     :no_headroom => "There's no room for you under that arch."
     :out_of_reach(lack) => "That's {hands(lack)} too high to hop to."

@@ -325,6 +325,9 @@ test "the line about his barrel fits in 80 columns, whatever the barrel" {
   var game = Game(Crypt { rooms, doorways: [], spring: 0, mark: 30, landing: 30, start: 0 })
   game.act(:stopper)
   while game.barrel_in(game.keeper) is not none {
+    var filling = copy game
+    _ = filling.act(:fill) catch _ {}
+    expect underfoot(filling).char_count() <= 80
     for _ in ["open", "plugged"] {
       expect underfoot(game).char_count() <= 80
       game.act(:stopper)
@@ -337,7 +340,7 @@ test "the line about his barrel fits in 80 columns, whatever the barrel" {
 // The same refusal, about a given barrel, and missing by as much as anything can.
 fn at_its_longest(refusal: Refusal, barrel: Size) -> Refusal {
   match refusal {
-    :over | :no_barrel | :no_rope | :no_footing | :no_headroom => refusal
+    :over | :no_barrel | :no_rope | :would_sink | :no_footing | :no_headroom => refusal
     :out_of_reach(_) => :out_of_reach(40)
     :stuck(_, snag) => :stuck(barrel, match snag {
       :rope | :end_wall => snag
@@ -461,7 +464,7 @@ type Moves = List<(u8, u8)> where it.size <= 8
 
 // Begins a crypt, and makes the moves. They're over too soon for the attempt to be lost.
 fn after_moves(number: app.StageNumber, moves: Moves) -> Player {
-  keys = [left, right, up, down, "a", "d", "f", "p"]
+  keys = [left, right, up, down, "s", "a", "d", "f", "p"]
   var player = Player(number)
   _ = player.press("\r")
   for (choice, frames) in moves {
@@ -946,7 +949,7 @@ test "P stops a wait, and its move is then never made" {
 }
 
 test "any other key stops a wait, and does just what it would if he had waited by hand" {
-  key = each(left, right, up, down, "a", "d", "f", "p", "u", "r", "q")
+  key = each(left, right, up, down, "s", "a", "d", "f", "p", "u", "r", "q")
   var player = refused_at_the_sill(), by_hand = refused_at_the_sill()
   _ = player.press("w")
   player.wait(10)
@@ -1042,4 +1045,116 @@ test "any forecast is given in full, in whole seconds rounded up" {
     text = forecast_text(:safe(ticks))
     expect text == "W waits {(ticks + 9) / 10} s" and text.size <= "Waiting won't help.".size
   }
+}
+
+fn Player.gauge_row(edit self) -> Text { @screen().lines()[21] }
+
+// Plays on until that many tenths of a second into the attempt, and returns the gauge's row.
+fn Player.gauge_row_at(edit self, ticks: Int) -> Text {
+  while @app.game.ticks < ticks and @app.game.ending is none { @app.next_frame() }
+  expect @app.game.ticks == ticks
+  @gauge_row()
+}
+
+test "S lets in one hand, and the stopper goes back by itself" {
+  var player = after_keys(1, [each("s", "S")])
+  for ticks in [5, 12] {
+    expect player.gauge_row_at(ticks)
+      == "Your empty barrel draws [█······] 1 hand. Filling to 2 hands."
+  }
+
+  for ticks in [13, 100] {
+    expect player.gauge_row_at(ticks) == "Your empty barrel draws [██·····] 2 hands. Plugged."
+  }
+}
+
+test "a second S raises the number by one" {
+  var player = after_keys(1, ["s", "s"])
+  expect player.gauge_row().ends_with("1 hand. Filling to 3 hands.")
+  expect player.gauge_row_at(13).ends_with("2 hands. Filling to 3 hands.")
+  expect player.gauge_row_at(20).ends_with("2 hands. Filling to 3 hands.")
+  expect player.gauge_row_at(21).ends_with("3 hands. Plugged.")
+}
+
+test "each barrel has its own number, and plugs itself wherever he is" {
+  var player = after_keys(1, ["s", right, "s", left])
+  expect player.gauge_row_at(20).ends_with("2 hands. Plugged.") and player.app.game.keeper == 0
+  _ = player.play(["", right])
+  expect player.gauge_row_at(30).ends_with("2 hands. Plugged.") and player.app.game.keeper == 1
+}
+
+test "S works on a barrel that's already open" {
+  var player = after_keys(0, [down, "", "s"])
+  expect player.gauge_row_at(15) == "Your cider barrel draws [███····] 3 hands. Filling to 4 hands."
+  expect player.gauge_row_at(20).ends_with("3 hands. Filling to 4 hands.")
+  expect player.gauge_row_at(21).ends_with("4 hands. Plugged.")
+}
+
+test "plugging a barrel that's set to fill forgets its number" {
+  var player = after_keys(0, ["s", down])
+  expect player.gauge_row().ends_with("2 hands. Plugged.")
+  expect player.play([down]).contains("2 hands. STOPPER OUT! Sinks at 7.")
+  expect player.gauge_row_at(49).ends_with("6 hands. STOPPER OUT! Sinks at 7.")
+  expect player.gauge_row_at(50) == "You're standing on stone."
+  expect player.app.game.places[0] == :sunk(0)
+}
+
+test "an S that would sink the barrel is refused, and it fills to the number that it had" {
+  var player = after_keys(2, [right, "s", "s", ""])
+  was = player.app.game
+  expect player.press("s").lines()[22] == "Another hand would sink this barrel."
+  expect player.app.game == was and player.last_row().starts_with("←→ hop")
+  expect player.gauge_row().ends_with("Filling to 6 hands.")
+  expect player.gauge_row_at(25).ends_with("5 hands. Filling to 6 hands.")
+  expect player.gauge_row_at(26) == "Your wine barrel draws [██████·] 6 hands. Plugged."
+}
+
+test "S is refused on stone, and waits for water in a dry chamber" {
+  var player = after_keys(0, [right, up, "d", "d", right, "s"])
+  expect player.screen().lines()[21..23] == ["You're standing on stone.", "You're not on a barrel."]
+  _ = player.play([right, "s"])
+  expect player.gauge_row_at(80) == "Your ale barrel draws [███····] 3 hands. Filling to 4 hands."
+  expect player.gauge_row_at(97).ends_with("3 hands. Filling to 4 hands.")
+  expect player.gauge_row_at(98).ends_with("4 hands. Plugged.")
+}
+
+test "The Low Arch's star can be earned with S, and no other key for a stopper" {
+  var player = after_keys(1, ["d", right, "s", left, "s", "s", "", ""])
+  while player.app.game.ending is none { _ = player.play(["d"]) }
+  expect player.screen().contains("Score: 3 barrels. Par is 3. You earn a star!")
+}
+
+test "U takes back each S that wasn't refused, and the plug that forgot a number" {
+  var player = after_keys(2, [right, "s", "s", "s", down])
+  cases = [
+    ("5 hands. Filling to 6 hands.", "plugging the stopper", 25),
+    ("4 hands. Filling to 5 hands.", "letting in a hand", 15),
+    ("4 hands. Plugged.", "letting in a hand", 10),
+  ]
+  for (gauge, words, ticks) in cases {
+    expect player.press("u").lines()[22] == "Took back {words}." and player.is_paused_at(ticks)
+    expect player.gauge_row().ends_with(gauge)
+  }
+}
+
+test "S does nothing before an attempt, in a pause, in the menu or after the end" {
+  (keys, frames) = each(("", 0), ("\rp", 0), ("\rq", 0), ("\rf", 900))
+  var player = Player(0)
+  _ = player.press(keys)
+  for _ in 0..frames { player.app.next_frame() }
+  (screen, was) = (player.screen(), player.app)
+  expect player.press("s") == screen and player.app == was
+}
+
+test "a hurry or a wait doesn't carry a barrel past its number" {
+  var player = after_keys(0, [right, up, left, "d", "d", "d", "s"])
+  if each(false, true) {
+    expect player.press("d").contains("W waits")
+    _ = player.wait_for_the_way()
+  } else {
+    _ = player.press("f")
+    player.wait(20)
+  }
+
+  expect player.app.game.barrels[0].water == 8 and player.gauge_row().ends_with("Plugged.")
 }
