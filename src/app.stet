@@ -364,6 +364,7 @@ pub fn App.next_frame(edit self) {
 
   if @mode == :hurrying and @game.is_under_water() { @mode = :playing }
   if @refusal is some(:stuck(number, _)) and @game.places[number] is not :bay(_) { @refusal = none }
+  if @refusal == :would_sink and @game.barrel_in(@game.keeper) is none { @refusal = none }
 
   @motion.advance(@game)
   @focus += (@motion.keeper.x + lookahead - @focus) / 4

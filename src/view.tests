@@ -1158,3 +1158,16 @@ test "a hurry or a wait doesn't carry a barrel past its number" {
 
   expect player.app.game.barrels[0].water == 8 and player.gauge_row().ends_with("Plugged.")
 }
+
+test "an S that's refused leaves an open barrel to sink, and its refusal goes with the barrel" {
+  var player = after_keys(0, [down])
+  _ = player.gauge_row_at(44)
+  expect player.press("s").lines()[21..23] == [
+    "Your cider barrel draws [██████·] 6 hands. STOPPER OUT! Sinks at 7.",
+    "Another hand would sink this barrel.",
+  ]
+  player.wait(1)
+  expect player.screen().contains("Another hand")
+  expect player.gauge_row_at(45) == "You're standing on stone."
+  expect not player.screen().contains("Another hand")
+}
