@@ -56,7 +56,7 @@ None.
 - An attempt is under way from when it's begun until it's over or restarted, and again if its ending is taken back. Only one is kept. The menu marks its crypt, and says whether Enter will resume it or drop it.
 - Enter on that crypt returns to the attempt, paused and exactly as it was left. Enter on another drops it, with no score, and opens that crypt afresh.
 - The header and the picture behind the menu show the highlighted crypt.
-- Each screen's help names the keys that work there, but play's leaves R and Q to the pause, and none names Esc, which opens the menu as Q does. A forecast shares the help's row, which then has shorter words.
+- Each screen's help names the keys that work there, but play's leaves R and Q to the pause, and none names Esc, which opens the menu as Q does. A forecast shares the help's row, which then has shorter words and one space between keys.
 - Every screen fits 80 by 24, with a picture of the same height.
 - A letter does the same with Caps Lock on.
 - Any crypt can be chosen from the start. Best scores and stars last until the program ends, and nothing is saved.

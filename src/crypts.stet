@@ -43,8 +43,8 @@ fn low_arch() -> Stage {
     start: 0,
   }
 
-  briefing = "Light barrels ride too high for this arch. Pull a stopper to sink one a little, and "
-    + "plug it again in time. The water holds still while the far chamber fills."
+  briefing = "Light barrels ride too high for this arch. Press S to let a hand of water into "
+    + "yours, and it plugs itself. The water holds still while the far chamber fills."
   Stage { name: "The Low Arch", briefing, par: 3, crypt }
 }
 

@@ -198,10 +198,10 @@ fn play_help(app: App) {
     if app.forecast() is some(forecast) {
       stopper = if is_his_stopper_out(app.game) { "plug" } else { "pull" }
       ui.label(forecast_text(forecast), style: title_style)
-      ui.label("←→ hop  A D paddle  ↓ {stopper}  ↑ cut  F hurry  U back  P pause", help_style)
+      ui.label("←→ hop AD paddle ↓ {stopper} S fill ↑ cut F hurry U back P pause", help_style)
     } else {
       ui.label(
-        "←→ hop  A D paddle  ↓ stopper  ↑ cut rope  F hurry  W wait  U take back  P pause",
+        "←→ hop  A D paddle  ↓ stopper  S fill  ↑ cut  F hurry  W wait  U back  P pause",
         style: help_style,
       )
     }

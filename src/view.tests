@@ -853,7 +853,7 @@ test "waiting won't help at an arch that he's already too high for" {
   var player = after_keys(1, ["d", "d", "d", "d"])
   expect player.screen().contains("Your barrel rides 1 hand too high for the arch.")
   expect player.last_row()
-    == "Waiting won't help.  ←→ hop  A D paddle  ↓ pull  ↑ cut  F hurry  U back  P pause"
+    == "Waiting won't help.  ←→ hop AD paddle ↓ pull S fill ↑ cut F hurry U back P pause"
   was = player.app
   _ = player.press("w")
   expect player.app == was and player.press("{down}d").contains("↓ plug")
@@ -1018,13 +1018,13 @@ test "every kind of screen fits 80 by 24, with a picture of the same height, and
   (keys, help) = each(
     ("", "Enter begin (or P)  ←→ look around  U take back  R restart  Q menu"),
     ("u", "Nothing to take back.  Enter begin (or P)  ←→ look around  R restart  Q menu"),
-    ("\r", "←→ hop  A D paddle  ↓ stopper  ↑ cut rope  F hurry  W wait  U take back  P pause"),
+    ("\r", "←→ hop  A D paddle  ↓ stopper  S fill  ↑ cut  F hurry  W wait  U back  P pause"),
     (
       "\r{left}u",
-      "Waiting won't help.  ←→ hop  A D paddle  ↓ pull  ↑ cut  F hurry  U back  P pause",
+      "Waiting won't help.  ←→ hop AD paddle ↓ pull S fill ↑ cut F hurry U back P pause",
     ),
     ("\rdu", "Paused.  Enter resume (or P)  ←→ look around  U take back  R restart  Q menu"),
-    ("\r{right}{up}dddw", "F hurry  W wait  U take back  P pause"),
+    ("\r{right}{up}dddw", "S fill  ↑ cut  F hurry  W wait  U back  P pause"),
   )
   var player = Player(0)
   _ = player.press(keys)
@@ -1170,4 +1170,25 @@ test "an S that's refused leaves an open barrel to sink, and its refusal goes wi
   expect player.screen().contains("Another hand")
   expect player.gauge_row_at(45) == "You're standing on stone."
   expect not player.screen().contains("Another hand")
+}
+
+test "The Low Arch's briefing tells of S, and leaves the picture its height" {
+  var player = Player(1)
+  expect player.screen().lines()[21..23] == [
+    "Light barrels ride too high for this arch. Press S to let a hand of water into",
+    "yours, and it plugs itself. The water holds still while the far chamber fills.",
+  ]
+  expect_to_fit(player.app)
+}
+
+test "one S is enough for a barrel that rides 1 hand too high, and the forecast sees it coming" {
+  var player = after_keys(1, ["d", "d", "d", "d"])
+  expect player.screen().contains("Your barrel rides 1 hand too high for the arch.")
+  expect player.press("sd").lines()[23]
+    == "W waits 1 s  ←→ hop AD paddle ↓ plug S fill ↑ cut F hurry U back P pause"
+  expect_to_fit(player.app)
+
+  _ = player.wait_for_the_way()
+  expect player.app.game.keeper == 4
+  expect player.gauge_row_at(28).ends_with("2 hands. Plugged.")
 }
