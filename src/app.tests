@@ -89,7 +89,15 @@ fn Model.check(edit self, app: App) {
 
 test "U, W, the forecast, the best score and the star agree with a plain model" (seed: u32) {
   set_time_limit(120s)
-  actions = [Action.paddle(:right), :cut_rope, :hop(:right), :hop(:left), :paddle(:left), :stopper]
+  actions = [
+    Action.paddle(:right),
+    :cut_rope,
+    :hop(:right),
+    :hop(:left),
+    :paddle(:left),
+    :fill,
+    :stopper,
+  ]
   var rng = random.new(seed), model = Model {}
   (has_a_head_start, takes_back) = (rng.below(2) == 0, rng.below(2) == 0)
   var app = App(if has_a_head_start { 0 } else { rng.below(stages.size) })
@@ -119,7 +127,7 @@ test "U, W, the forecast, the best score and the star agree with a plain model" 
         4..=6 => model.wait(edit app)
 
         // The earlier actions are the likelier, so that he tends to get somewhere.
-        else => model.act(edit app, actions[min(rng.below(6), rng.below(6))])
+        else => model.act(edit app, actions[min(rng.below(7), rng.below(7))])
       }
     }
 

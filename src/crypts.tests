@@ -1,3 +1,5 @@
+import random
+import ./barrel { Stopper }
 import ./game { Action, Game }
 import ./walkthroughs { walkthroughs }
 
@@ -106,5 +108,52 @@ test "a chamber that's spilling stays up to its sill while a barrel fills from i
     game.tick()
     expect game.berth(0).level == 10
     expect game.flood.chambers[1].water == spilled + 1
+  }
+}
+
+// A plain model of one barrel's stopper. `number` is 0 unless it's set to fill.
+data PlainBarrel { draft: Int, units: Int = 0, is_open: Bool = false, number: Int = 0 }
+
+fn PlainBarrel.gauge(self) -> Int { @draft + @units / 8 }
+
+fn PlainBarrel.stopper(self) -> Stopper {
+  if @number > 0 { :filling_to(@number) } else if @is_open { :out } else { :plugged }
+}
+
+fn press_beside(edit game: Game, edit models: List<PlainBarrel>, action: Action) {
+  his = game.barrel_in(game.keeper)
+  var is_refused = false
+  game.act(action) catch _ { is_refused = true }
+  edit model = models[his else return]
+  if action == :stopper {
+    model = PlainBarrel { ..model, is_open: not model.is_open, number: 0 }
+  } else if action == :fill {
+    number = max(model.number, model.gauge()) + 1
+    expect is_refused == (number == 7)
+    if number < 7 { model = PlainBarrel { ..model, is_open: true, number } }
+  }
+}
+
+// The model knows nothing of the flood, so the game tells it when an open barrel has gained a unit.
+fn tick_beside(edit game: Game, edit models: List<PlainBarrel>) {
+  game.tick()
+  for at, barrel in game.barrels {
+    edit model = models[at]
+    if model.is_open and barrel.water > model.units { model.units += 1 }
+    if model.gauge() == model.number { model = PlainBarrel { ..model, is_open: false, number: 0 } }
+    expect barrel.water == model.units and barrel.stopper == model.stopper()
+  }
+}
+
+test "stoppers agree with a plain model, and with S alone no barrel ever sinks" (seed: u32) {
+  actions = [Action.fill, :hop(:right), :hop(:left), :paddle(:right), :cut_rope, :stopper]
+  var rng = random.new(seed), game = Game(stages[rng.below(stages.size)].crypt)
+  var models = game.barrels.map(barrel => PlainBarrel { draft: barrel.cargo.draft })
+  is_s_alone = rng.below(2) == 0
+  for _ in 0..60 {
+    if game.ending is not none { break }
+    press_beside(edit game, edit models, actions[rng.below(if is_s_alone { 5 } else { 6 })])
+    for _ in 0..rng.below(10) { tick_beside(edit game, edit models) }
+    if is_s_alone { expect game.places.all(place => place is not :sunk(_)) }
   }
 }

@@ -39,6 +39,9 @@ fn main() {
   wait_for(terminal, edit screen, "Took back cutting the rope.")
   terminal.add("uuu".bytes)
   wait_for(terminal, edit screen, "Nothing to take back.")
+  terminal.add("\rs".bytes)
+  wait_for(terminal, edit screen, "Filling to 3 hands.")
+  wait_for(terminal, edit screen, "3 hands. Plugged.")
   terminal.add("qq".bytes)
 
   // Read to the end, since it can't end while the terminal's buffer is full.
