@@ -67,7 +67,7 @@ pub fn Barrel.drink(edit self, berth: Berth) -> Bool {
 
   if not @is_open() or berth.level <= berth.floor + @water / units_per_hand { return false }
   @water += 1
-  if @stopper == :filling_to(@draft(is_ridden: false)) { @stopper = :plugged }
+  if @stopper == :filling_to(draft_of(@cargo, @water)) { @stopper = :plugged }
   true
 }
 
@@ -80,8 +80,10 @@ pub spec fn stopper_at(hands_drawn: Int, was: Stopper) -> Stopper {
 pub fn Barrel.draft(self, is_ridden: Bool) -> Int {
   claim result == @hands_drawn() + if is_ridden { 2 } else { 0 }
 
-  @cargo.draft + @water / units_per_hand + if is_ridden { keeper_dip } else { 0 }
+  draft_of(@cargo, @water) + if is_ridden { keeper_dip } else { 0 }
 }
+
+fn draft_of(cargo: Cargo, water: Size) -> Int { cargo.draft + water / units_per_hand }
 
 pub fn Barrel.is_too_heavy_to_float(self) -> Bool { @draft(is_ridden: false) >= barrel_height }
 

@@ -109,6 +109,15 @@ pub type Game {
       and every i, was in old @barrels { could_become(was, @barrels[i]) }
   }
 
+  // A barrel that's set to fill never comes to draw more than its number, and never sinks.
+  claim every method {
+    every i, was in old @barrels {
+      if was.stopper is :filling_to(hands) {
+        @barrels[i].hands_drawn() <= hands and @places[i] is not :sunk(_)
+      }
+    }
+  }
+
   // A barrel stays where it is, sinks there, or takes one step that the stone allows.
   claim every method {
     every i, was in old @places {
