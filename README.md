@@ -12,6 +12,7 @@ It's made for 80 columns by 24 rows or more, with 256 colors or more. With fewer
 | ← → | Hop to the next barrel, a sill or the stairs |
 | A D | Paddle your barrel left or right, shoving the ones ahead of it |
 | ↓ | Pull your barrel's stopper, or plug it again. It sinks lower while the stopper is out, for good |
+| S | Let one more hand into your barrel, which then plugs itself, wherever you are. Press it again for another hand, or ↓ to plug it now. It's refused if that hand would sink the barrel |
 | ↑ | Cut the rope that holds your barrel down |
 | F | Hurry the water, until you next act |
 | W | After a hop or a paddle is refused, wait until it's allowed and then make it. The forecast says how long that is, or that waiting isn't safe or won't help, and then W does nothing |
@@ -36,12 +37,14 @@ These hold in any crypt, and not just the five. They're about calls that return,
 **The barrels**
 - A barrel floats at a height that's set by the water's level, its contents and whether the keeper is on it. It's higher only if it's aground, and lower only if it's against the roof or its rope is taut. More water in it, or a rider, never lifts it.
 - A barrel never gets lighter. It gains nothing while it's plugged. Until it sinks or goes out, it gains a unit in each tick while its stopper is out and the water around it is higher than the water in it. It has sunk exactly if it draws 7 hands.
+- A barrel that's set to fill never draws more than its number, and never sinks. Its stopper goes back in the very tick that it comes to draw that much, wherever the keeper is, and time changes no stopper in any other way.
 - No two barrels are in one bay, none passes another, and none is ever in the stone. A barrel moves one bay at a time, only if it's unroped and clears that bay's floor and roof, and goes out only from the last bay when its top is up to the landing.
 
 **The keeper**
 - He always has room to crouch. He moves, or gets out, only by a hop or with the barrel under him.
 - A hop is allowed exactly when there's a barrel, a sill that he can wade or the stairs, next to him or past one bay with nothing to stand on, and he has the reach and the headroom for the bay that he lands in and any that he leaps.
 - Paddling is allowed exactly when every barrel in his line can move, and it moves just those. Pulling a stopper or cutting a rope changes only the barrel under him. An action that's refused changes nothing in the crypt.
+- S sets the barrel under him to fill to one hand more than its number, or than it draws if it has none, and changes nothing else in the crypt. It's refused exactly when that would make 7, he isn't on a barrel or the attempt is over. ↓ plugs any open barrel, and leaves it no number.
 - A refusal that gives a number gives the true one: how far out of reach the first thing in a hop's way is, or how far the barrel that it names, which is in his line, is from clearing the next floor, arch or landing. Putting it into words is only tested.
 - His breath lasts 60 ticks with his head under, and comes back twice as fast. An attempt is lost exactly when it runs out or the water gets to the red mark. Once an attempt is over, neither time nor a move changes it.
 
@@ -74,7 +77,7 @@ These hold in any crypt, and not just the five. They're about calls that return,
 - When a forecast is shown, that it's about the move that was refused, and its words and seconds.
 - That a wait takes under two seconds, and that other keys stop it.
 - That the same keys give the same game after U, and that the picture then shows that moment at once, with the keeper in view.
-- That the gauges show the truth: what his barrel draws until it sinks, his breath, and the hands to go to the red mark.
+- That the gauges show the truth: what his barrel draws until it sinks, the number that it's filling to, his breath, and the hands to go to the red mark.
 - The rest of the picture: that figures get to their spots, that the stone never hides the keeper, and that he stays crouched until he's clear of an arch.
 - The keys, with Caps Lock on or off, the pace, the text on the screen, and what the menu shows, including that it starts the crypt that it names.
 
