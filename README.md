@@ -24,51 +24,55 @@ It's made for 80 columns by 24 rows or more, with 256 colors or more. With fewer
 Heights are in hands, and a hand is one pixel, or half a row. A barrel is 7 hands tall, and dips 2 under the keeper, who needs 3 to crouch in and can hop up 4. It can be paddled up the stairs once its top, with nobody on it, would be level with the lowest one.
 
 ## What's proved
-These hold in any crypt, and not just the five. They're about calls that return, so they don't rule out a panic. Those about the water, the barrels and the keeper are about time that runs forward, and only U turns it back.
+These are about the rules of the game. The keys that ask for a move, the clock that runs the game and the words on the screen are only tested, and no proof rules out a crash. The rules for the water, the barrels and the keeper hold in any crypt, and not just the five. They're about time that runs forward, and only U turns it back.
+
+A tick is a tenth of a second of the game's time, and a bay is a place one barrel wide.
 
 **The crypt**
 - An attempt starts with the floors, sills, arches, grates, water and barrels that are in the crypt's plan. The stone never moves.
 
 **The water**
 - The water in the chambers and the barrels, including those that have sunk or gone out, is always exactly what was there at first plus what the spring has poured.
-- Water runs from one side of a wall to the other only if the chamber that it leaves by is up to that wall's sill or grate. Apart from the spring's, no chamber gains water in any other way, even while barrels are filling. How much runs, and that any does, is only tested.
-- What a barrel takes on comes out of the chamber that it's in. A dry chamber has nothing to float on or to take, even in its doorway.
+- Water runs from one side of a wall to the other only if the chamber that it leaves by is up to that wall's sill or grate. A chamber gains water only in that way or from the spring, even while barrels are filling. How much runs, and that any does, is only tested.
+- What a barrel takes on comes out of the chamber that it's in, and in a dry one it neither floats nor fills. A doorway counts as part of the chamber on its left.
 
 **The barrels**
 - A barrel floats at a height that's set by the water's level, its contents and whether the keeper is on it. It's higher only if it's aground, and lower only if it's against the roof or its rope is taut. More water in it, or a rider, never lifts it.
-- A barrel never gets lighter. It gains nothing while it's plugged. Until it sinks or goes out, it gains a unit in each tick while its stopper is out and the water around it is higher than the water in it. It has sunk exactly if it draws 7 hands.
-- A barrel that's set to fill never draws more than its number, and never sinks. Its stopper goes back in the very tick that it comes to draw that much, wherever the keeper is, and time changes no stopper in any other way.
+- A barrel never gets lighter. It gains nothing while it's plugged. Until it sinks or goes out, it gains a unit in each tick while its stopper is out and the water around it is higher than the water in it. It sinks when it draws 7 hands, and no sooner.
+- A barrel that's set to fill never draws more than its number, and never sinks. Its stopper goes back in the very tick that it comes to draw that much, wherever the keeper is. No other stopper moves by itself.
 - No two barrels are in one bay, none passes another, and none is ever in the stone. A barrel moves one bay at a time, only if it's unroped and clears that bay's floor and roof, and goes out only from the last bay when its top is up to the landing.
 
 **The keeper**
 - He always has room to crouch. He moves, or gets out, only by a hop or with the barrel under him.
-- A hop is allowed exactly when there's a barrel, a sill that he can wade or the stairs, next to him or past one bay with nothing to stand on, and he has the reach and the headroom for the bay that he lands in and any that he leaps.
+- He can hop to a barrel, a sill that he can wade or the stairs, in the next bay or past one with nothing to stand on. That's allowed exactly when he has the reach and the headroom, both where he lands and in any bay that he leaps.
 - Paddling is allowed exactly when every barrel in his line can move, and it moves just those. Pulling a stopper or cutting a rope changes only the barrel under him. An action that's refused changes nothing in the crypt.
-- S sets the barrel under him to fill to one hand more than its number, or than it draws if it has none, and changes nothing else in the crypt. It's refused exactly when that would make 7, he isn't on a barrel or the attempt is over. ↓ plugs any open barrel, and leaves it no number.
-- A refusal that gives a number gives the true one: how far out of reach the first thing in a hop's way is, or how far the barrel that it names, which is in his line, is from clearing the next floor, arch or landing. Putting it into words is only tested.
-- His breath lasts 60 ticks with his head under, and comes back twice as fast. An attempt is lost exactly when it runs out or the water gets to the red mark. Once an attempt is over, neither time nor a move changes it.
+- S sets his barrel to fill to one hand more than it draws, or raises its number by one if it's already set. It changes nothing else in the crypt. It's refused exactly when the number would be 7, he isn't on a barrel or the attempt is over. A refused S doesn't plug an open barrel, so one that ↓ has opened can still sink.
+- ↓ plugs his barrel if it's open, and forgets its number. Otherwise it pulls the stopper.
+- A refusal's number is true when the key is pressed, though it isn't kept up to date while it shows. For a hop, it's how far out of reach the first thing in the way is. For a paddle, it's how far the barrel that it names, which is in his line, is from clearing the next floor, arch or landing.
+- His breath lasts 60 ticks with his head under, and comes back twice as fast. An attempt is lost exactly when it runs out or the water in the last chamber gets to the red mark. Once an attempt is over, neither time nor a move changes it.
 
 **The score**
 - The score is the number of barrels that are out if the keeper escaped, and otherwise 0.
-- A crypt's best score changes only to a higher one that he has just escaped with, and no escape is left out of it. Showing the scores is only tested.
-- A crypt gains a star exactly when he escapes it with par or more, in an attempt that has never gone back. No star is ever lost.
+- A crypt's best score is the highest that he has escaped it with since the program started.
+- A crypt gains a star exactly when he escapes it with par or more, in an attempt in which U took nothing back. He keeps it until the program ends.
 
 **Taking back**
-- Each move that isn't refused keeps the moment just before it, or the moment when W was pressed if W made it. Nothing else adds one, and they're lost only by being taken back or along with the whole attempt.
-- U returns to the last moment that was kept, with the same water, barrels, keeper and breath, and the next tick as near as it was. With none left it returns to the crypt's start. The attempt is then under way and paused, with no refusal.
+- Every move that isn't refused can be taken back, the latest first, for as long as its attempt is kept.
+- U returns to just before that move, or to when W was pressed if W made it, with the same water, barrels, keeper and breath. With no move left it returns to the crypt's start. The attempt is then under way and paused, with no refusal showing.
 - With no move left and no time gone, U changes nothing, except that it stops a wait. It never changes a best score or a star.
 
 **Waiting**
-- A forecast of a safe wait gives the first tick that allows the move, and after every tick up to that one his head is above water and no barrel has sunk. "Isn't safe" means that the move would be allowed, but not in that way. "Won't help" means that it never would.
-- W changes nothing unless the forecast is safe. A wait that isn't stopped can end only by making its move, in just the game that waiting that many ticks and pressing the key gives, with play at the ordinary pace. That it does end, and how soon, is only tested.
+- A forecast of a safe wait gives the first tick that allows the move. Up to and including that tick, his head stays above water and no barrel sinks. An open barrel goes on filling, though, and nothing is promised about what comes after the move.
+- "Isn't safe" means that his head would go under or a barrel would sink by the time the move was allowed. "Won't help" means that it would never be allowed if no key were pressed.
+- W changes nothing unless the forecast is safe. A wait that isn't stopped can end only by making its move, with just the result of waiting that long by hand and then pressing the key. It leaves no hurry on. That it does end, and how soon, is only tested.
 
 **The menu**
-- Opening the menu or moving through it changes no best score or star, and no attempt that's under way or its moves.
-- Leaving it by that attempt's crypt changes nothing but to pause the game. Leaving it by another opens that one, not yet begun.
+- Opening the menu or moving through it changes no best score or star. An attempt that's under way stays as it was, with all of its moves.
+- Choosing that attempt's crypt returns to it, paused and unchanged. Choosing another drops it, and opens the new one, not yet begun.
 
 **The picture**
 - Nothing is painted over a pixel that has been painted as stone. That the stone is painted first, and in the right places, is only tested.
-- The spot that a barrel is drawn moving toward is at its floating height.
+- The spot where a barrel should be drawn is at its floating height. That it's drawn there is only tested.
 
 ## What's only tested
 - That water does spill over sills and trickle through grates, and how fast.
@@ -79,7 +83,10 @@ These hold in any crypt, and not just the five. They're about calls that return,
 - That the same keys give the same game after U, and that the picture then shows that moment at once, with the keeper in view.
 - That the gauges show the truth: what his barrel draws until it sinks, the number that it's filling to, his breath, and the hands to go to the red mark.
 - The rest of the picture: that figures get to their spots, that the stone never hides the keeper, and that he stays crouched until he's clear of an arch.
-- The keys, with Caps Lock on or off, the pace, the text on the screen, and what the menu shows, including that it starts the crypt that it names.
+- The pace, including that a pause stops the water.
+- The keys, with Caps Lock on or off.
+- The text on the screen, including the scores and a refusal's number.
+- What the menu shows, and that it starts the crypt that it names.
 
 ## What's checked at run time
 - Indexes and arithmetic that the compiler can't show to be safe.
