@@ -1192,3 +1192,60 @@ test "one S is enough for a barrel that rides 1 hand too high, and the forecast 
   expect player.app.game.keeper == 4
   expect player.gauge_row_at(28).ends_with("2 hands. Plugged.")
 }
+
+const quit_question = "Quit, and lose everything?"
+const restart_question = "Start this crypt again?"
+
+// The terminal sends Esc and then the key, and main reads those as two keys.
+fn Player.press_with_alt(edit self, key: Str) -> Text {
+  @session.send_keys("\x1b{key}", uses_alt: false)
+  @screen()
+}
+
+test "with a star to lose, Alt-Q asks before quitting, and only Y means yes" {
+  var player = after_keys(0, [right, up, left])
+  player.paddle_out()
+  screen = player.press_with_alt("q")
+  expect not player.session.has_quit() and screen.contains(quit_question)
+
+  menu = player.press("q")
+  expect not menu.contains(quit_question) and menu.contains("3 of 3 ★")
+  expect player.press("q{down}") == menu and player.app.highlighted == 0
+  expect not player.session.has_quit()
+
+  _ = player.press("q" + each("y", "Y"))
+  expect player.session.has_quit()
+}
+
+test "with nothing to lose, Q in the menu quits at once" {
+  var player = Player { app: App(), session: ui.Session((80, 24)) }
+  _ = player.press(each("", down, "\rq", "\r\rrq"))
+  expect not player.session.has_quit()
+  _ = player.press("q")
+  expect player.session.has_quit()
+}
+
+test "with a move to lose, R pauses and asks, and a second R keeps the attempt and its star" {
+  var player = after_keys(0, [right, up, "r"])
+  expect player.screen().contains(restart_question)
+  player.wait(200)
+  expect not player.press("r").contains(restart_question) and player.is_paused_at(15)
+  expect player.press("\r").lines()[21] == "Your empty barrel draws [█······] 1 hand. Plugged."
+
+  _ = player.press(left)
+  player.paddle_out()
+  expect player.screen().contains("You earn a star!")
+}
+
+test "R and Y start the crypt again, and so does R alone with no move made or after the end" {
+  var player = after_keys(0, [right, up, "r", "r"])
+  expect player.press("r" + each("y", "Y")).contains("Enter begin") and player.app == Player(0).app
+
+  _ = player.play(["\r", "", "a"])  // That paddle is refused, so it isn't a move.
+  expect player.press("r").contains("Enter begin") and player.app == Player(0).app
+
+  _ = player.press("\r{down}")
+  while player.app.game.ending is none { player.app.next_frame() }
+  expect player.app.game.ending == :drowned
+  expect player.press("r").contains("Enter begin") and player.app == Player(0).app
+}
