@@ -1249,3 +1249,35 @@ test "R and Y start the crypt again, and so does R alone with no move made or af
   expect player.app.game.ending == :drowned
   expect player.press("r").contains("Enter begin") and player.app == Player(0).app
 }
+
+fn moves_kept(take app: App) -> Int {
+  var count = 0
+  loop {
+    app.take_back()
+    if app.taken_back is not some(:move(_)) { return count }
+    count += 1
+  }
+}
+
+// Every key but Y and Ctrl-C that does something on some screen, and a few that don't.
+const stray_keys: List<Text> = ["q", "r", "Q", "R", "\x1b", "\r", "p", "u", "w", "f", "a", "d", "s"]
+  + [left, right, up, down]
+  + ["n", " ", "\t", "\x7f", "\x19", "\x1a", "\x0c", "\x1bOP"]
+
+test "without a Y, no keys end the program or drop moves that the screen didn't warn of" (
+  number: app.StageNumber,
+  moves: Moves,
+  slips: [u8; 10],
+) {
+  var player = after_moves(number, moves)
+  for choice in slips {
+    key = stray_keys[choice % stray_keys.size]
+    if key == "u" or (key == "\r" and player.screen().contains("Enter drops")) { continue }
+
+    was = player.app
+    _ = player.press(key)
+    if was.is_under_way() { expect not player.session.has_quit() }
+    expect moves_kept(player.app) >= moves_kept(was)
+    if player.session.has_quit() { return }
+  }
+}
