@@ -18,8 +18,8 @@ It's made for 80 columns by 24 rows or more, with 256 colors or more. With fewer
 | W | After a hop or a paddle is refused, wait until it's allowed and then make it. The forecast says how long that is, or that waiting isn't safe or won't help, and then W does nothing |
 | U | Take back your last move, as often as you like, even once the attempt is over |
 | P | Pause. The arrows then look around |
-| R | Start this crypt again |
-| Q | Go to the menu, and from there quit. Your attempt is kept until you press Enter on another crypt |
+| R | Start this crypt again. If that would lose a move it asks first, and Y means yes |
+| Q | Go to the menu, and from there quit, which asks first if there's anything to lose. Your attempt is kept until you press Enter on another crypt |
 
 Heights are in hands, and a hand is one pixel, or half a row. A barrel is 7 hands tall, and dips 2 under the keeper, who needs 3 to crouch in and can hop up 4. It can be paddled up the stairs once its top, with nobody on it, would be level with the lowest one.
 

@@ -36,6 +36,9 @@ fn Wait.ticks_left(self, game: Game) -> Int { @move.game.ticks + @ticks - game.t
 // What U has just done: gone back a move, gone back to the start, or found nothing to take back.
 pub type TakenBack = move(Action) | time | nothing
 
+// What's asked before a key throws something away.
+pub type Question = quit | restart
+
 // `game` is in crypt `number`. That's also the `highlighted` one, unless the menu has moved away
 // from an attempt that's under way.
 // `focus` is the column of pixels that the screen is centered on, as far as the crypt's ends allow.
@@ -53,6 +56,7 @@ pub type App {
   pub readonly refusal: Refusal? = none,
   pub readonly has_begun: Bool = false,
   pub readonly taken_back: TakenBack? = none,
+  pub readonly question: Question? = none,
   has_gone_back: Bool = false,
   last_move: Frozen<Move>? = none,
   refused_action: Action? = none,
@@ -174,6 +178,40 @@ fn App.enter(edit self, number: StageNumber, mode: Mode) {
 }
 
 pub fn App.restart(edit self) { @enter(@number, :paused) }
+
+// Asks first if that would throw a move away.
+pub fn App.ask_to_restart(edit self) {
+  claim if (old self).is_under_way() and old @last_move is not none {
+    identical(self, App { ..old self, mode: :paused, question: :restart })
+  } else {
+    @is_new() and @question is none
+  }
+
+  if not @is_under_way() or @last_move is none { return @restart() }
+  @mode = :paused
+  @question = :restart
+}
+
+// Asks if there's anything to lose, and returns whether it did.
+pub fn App.ask_to_quit(edit self) -> Bool {
+  claim if result {
+    identical(self, App { ..old self, question: :quit })
+  } else {
+    not @is_under_way()
+      and (every best in @best { best is none })
+      and every has_star in @stars { not has_star }
+  }
+
+  has_something_to_lose = @is_under_way() or @best.any(best => best is not none) or @stars.has(true)
+  if has_something_to_lose { @question = :quit }
+  has_something_to_lose
+}
+
+pub fn App.answer_no(edit self) {
+  claim identical(self, App { ..old self, question: none })
+
+  @question = none
+}
 
 pub fn App.open_menu(edit self) {
   if @game.ending is none { @mode = :menu } else { @enter(@number, :menu) }

@@ -25,6 +25,15 @@ test "Ctrl-C isn't a success" {
   expect main() == 130
 }
 
+test "Alt-Q only asks, and Ctrl-C doesn't, even while a question shows" {
+  run_as_written()
+  (key, asks) = each(("", false), ("\x1bq", true))
+  Stdin.after(1s, "\r\r")
+  Stdin.after(2s, "d{key}")
+  Stdin.after(3s, "\x03")
+  expect main() == 130 and Stdout.out.contains("everything?") == asks
+}
+
 test "the terminal is put back after SIGTERM" {
   run_as_written()  // If the signal were lost, the program would rightly keep running.
   Signals.after(1s, :term)

@@ -1,7 +1,7 @@
 // What the screen shows, and what each key does.
 import extra/term_ui as ui
 import extra/tui { Key, Style }
-import ./app { App, TakenBack, frame_time, ticks_per_second }
+import ./app { App, Question, TakenBack, frame_time, ticks_per_second }
 import ./barrel { barrel_height }
 import ./crypts { stages }
 import ./forecast { Forecast }
@@ -39,6 +39,7 @@ pub fn show(edit app: App, has_colors: Bool) {
     show_crypt(App(app.highlighted), has_colors)
   }
 
+  if app.question is some(question) { return ask(edit app, question) }
   if app.mode == :menu { return menu(edit app) }
 
   if app.game.ending is some(ending) {
@@ -50,7 +51,7 @@ pub fn show(edit app: App, has_colors: Bool) {
   }
 
   if is_typed('u') { app.take_back() }
-  if is_typed('r') { app.restart() }
+  if is_typed('r') { app.ask_to_restart() }
   if is_typed('q') or ui.is_pressed(:escape) { app.open_menu() }
   if ui.every("frame", frame_time) { app.next_frame() }
 }
@@ -84,9 +85,40 @@ fn header(app: App) {
   })
 }
 
+// A box over the picture, which stays where it is during play.
+fn dialog(name: Str, children: fn()) {
+  ui.column(height: :fixed(3), () => {})
+  ui.dialog(name, "Barrels in the Crypt", width: :fixed(62), gap: 1, children)
+}
+
+fn ask(edit app: App, question: Question) {
+  dialog("question", () => {
+    ui.label(question_text(question), style: alarm_style, align: :center)
+    ui.label("Y means yes. Any other key means no.", align: :center)
+  })
+
+  ui.intercept_keys(event => {
+    match event {
+      :key(:char('c'), :ctrl) => return false
+      :key(:char('y' | 'Y'), :plain) => match question {
+        :quit => ui.quit()
+        :restart => app.restart()
+      }
+      :key(_, _) => app.answer_no()
+      else => return false
+    }
+
+    true
+  })
+}
+
+table question_text(question: Question) -> Str {
+  :quit    => "Quit, and lose everything?"
+  :restart => "Start this crypt again?"
+}
+
 fn menu(edit app: App) {
-  ui.column(height: :fixed(3), () => {})  // This keeps the picture where it is during play.
-  ui.dialog("menu", "Barrels in the Crypt", width: :fixed(62), gap: 1, () => {
+  dialog("menu", () => {
     ui.text(premise)
     ui.column(() => {
       for number, stage in stages {
@@ -109,7 +141,7 @@ fn menu(edit app: App) {
     if ui.is_pressed(:up) { app.select(-1) }
     if ui.is_pressed(:down) { app.select(1) }
     if ui.is_pressed(:enter) { app.close_menu() }
-    if is_typed('q') { ui.quit() }
+    if is_typed('q') and not app.ask_to_quit() { ui.quit() }
   })
 }
 

@@ -100,7 +100,7 @@ test "the keys hop, cut, paddle and pull the stopper" {
   expect player.press("\r{right}")
     .contains("Your empty barrel draws [█······] 1 hand. Plugged. Roped")
   expect player.press("{up}dDa{down}").contains("STOPPER OUT") and player.app.game.keeper == 3
-  expect player.press("r").contains("Enter begin") and player.app.game.keeper == 0
+  expect player.press("ry").contains("Enter begin") and player.app.game.keeper == 0
 }
 
 test "a refusal says which barrel is stuck and by how much, for three seconds" {
@@ -162,14 +162,14 @@ test "the menu keeps the best score in each crypt, and a worse attempt doesn't c
   expect player.app.best == [3, none, none, none, none]
 }
 
-test "a stray Q stops the water and loses nothing, and a second one quits" {
+test "a stray Q stops the water and loses nothing, and a second one and Y quit" {
   var player = Player(0)
   _ = player.press("\rdq")
   player.wait(20)
   expect player.app.game.ticks == 0 and not player.session.has_quit()
   _ = player.press("\r\r")
   expect player.app.game.keeper == 1 and player.app.mode == :playing
-  _ = player.press("qq")
+  _ = player.press("qqy")
   expect player.session.has_quit()
 }
 
@@ -612,8 +612,9 @@ test "a capital A paddles to the left" {
 
 test "every letter does the same with Caps Lock on, on every screen" {
   // He has paddled to where he can go either way. Then he plays on, hurries, pauses, opens the
-  // menu, looks at another crypt, or is shut in.
-  (keys, frames) = each(("", 0), ("f", 0), ("p", 0), ("q", 0), ("q{down}", 0), ("f", 900))
+  // menu, looks at another crypt, is asked either question, or is shut in.
+  (keys, frames) =
+    each(("", 0), ("f", 0), ("p", 0), ("q", 0), ("q{down}", 0), ("qq", 0), ("r", 0), ("f", 900))
   var start = Player(0)
   _ = start.press("\r{right}{up}{left}d{keys}")
   for _ in 0..frames { start.app.next_frame() }
@@ -750,7 +751,7 @@ test "an attempt keeps its moves through the menu, where U does nothing" {
 
 test "an attempt's moves go when it's restarted or dropped, or left after it's over" {
   (is_over, keys) = each(
-    (false, "r"),
+    (false, "ry"),
     (false, "q{down}\r"),
     (false, "q{down}\rq{up}\r"),
     (true, "r"),
@@ -1250,6 +1251,31 @@ test "R and Y start the crypt again, and so does R alone with no move made or af
   expect player.press("r").contains("Enter begin") and player.app == Player(0).app
 }
 
+test "a best score of 0 is something to lose" {
+  var player = after_keys(0, [right, up, "d", "d", right, right, "d"])
+  while player.app.game.ending is none { _ = player.play([right]) }
+  expect player.app.best[0] == 0 and player.press("qq").contains(quit_question)
+}
+
+test "R stops a hurry or a wait to ask, as P would" {
+  key = each("f", "w")
+  var player = refused_at_the_sill(), pauser = refused_at_the_sill()
+  _ = (player.press(key), pauser.press(key))
+  player.wait(10)
+  pauser.wait(10)
+  expect player.press("r").contains(restart_question)
+  player.wait(60)
+  expect player.press("n") == pauser.press("p") and player.app == pauser.app
+}
+
+test "each question fits 80 by 24, and says that Y means yes" {
+  (keys, question) = each(("qq", quit_question), ("r", restart_question))
+  var player = partway_through()
+  screen = player.press(keys)
+  expect screen.contains(question) and screen.contains("Y means yes. Any other key means no.")
+  expect not screen.contains("…") and not screen.contains("Enter")
+}
+
 fn moves_kept(take app: App) -> Int {
   var count = 0
   loop {
@@ -1263,6 +1289,17 @@ fn moves_kept(take app: App) -> Int {
 const stray_keys: List<Text> = ["q", "r", "Q", "R", "\x1b", "\r", "p", "u", "w", "f", "a", "d", "s"]
   + [left, right, up, down]
   + ["n", " ", "\t", "\x7f", "\x19", "\x1a", "\x0c", "\x1bOP"]
+
+test "any other key means no, and does nothing else" {
+  (place, asking_key) = each(("q", "q"), ("q{down}", "q"), ("p", "r"), ("u", "r"))
+  var player = partway_through()
+  (screen, was) = (player.press(place), player.app)
+  for key in stray_keys {
+    expect player.press(asking_key).contains("Y means yes")
+    player.wait(2)
+    expect player.press(key) == screen and player.app == was and not player.session.has_quit()
+  }
+}
 
 test "without a Y, no keys end the program or drop moves that the screen didn't warn of" (
   number: app.StageNumber,

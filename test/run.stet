@@ -42,7 +42,9 @@ fn main() {
   terminal.add("\rs".bytes)
   wait_for(terminal, edit screen, "Filling to 3 hands.")
   wait_for(terminal, edit screen, "3 hands. Plugged.")
-  terminal.add("qq".bytes)
+  terminal.add("\x1bq".bytes)  // Alt-Q
+  wait_for(terminal, edit screen, "Quit, and lose everything?")
+  terminal.add("y".bytes)
 
   // Read to the end, since it can't end while the terminal's buffer is full.
   while tasks.limit_waits(10s, () => terminal.next()) is not none {}
