@@ -936,6 +936,28 @@ test "U takes back W's move to when W was pressed, and then goes on back, throug
   expect player.app.game.places.first_items(2) == [:bay(2), :bay(3)]
 }
 
+test "U during a wait takes back just the wait, and a second U takes back the move before it" {
+  var player = refused_at_the_sill()
+  pressed_at = player.app.game
+  _ = player.press("w")
+  player.wait(each(0, 10))
+  screen = player.press("u")
+  expect screen.lines()[22] == "Took back the wait." and screen.contains("18 hands to go")
+  expect player.is_paused_at(35) and player.app.game == pressed_at
+  expect player.app.game.places.first_items(2) == [:bay(3), :bay(4)]
+
+  expect player.press("u").lines()[22] == "Took back a paddle to the right."
+  expect player.is_paused_at(30) and player.app.game.keeper == 2
+  expect player.app.game.places.first_items(2) == [:bay(2), :bay(3)]
+}
+
+test "an attempt in which a wait was taken back earns no star" {
+  var player = refused_at_the_sill()
+  _ = player.press("wu\r")
+  player.paddle_out()
+  expect player.screen().lines()[22] == "Score: 3 barrels. Par is 3."
+}
+
 test "P stops a wait, and its move is then never made" {
   var player = refused_at_the_sill()
   _ = player.press("w")
