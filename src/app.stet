@@ -330,11 +330,10 @@ pub fn App.finish_wait(edit self) {
 
 pub fn App.take_back(edit self) {
   claim @best == old @best and @stars == old @stars and @number == old @number
-  claim if old @last_move is not none or old @game.ticks > 0 {
+  claim if old @mode is :waiting(_) or old @last_move is not none or old @game.ticks > 0 {
     goes_back_from(old self, self)
   } else {
-    mode = if old @mode is :waiting(_) { Mode.playing } else { old @mode }
-    identical(self, App { ..old self, taken_back: :nothing, mode })
+    identical(self, App { ..old self, taken_back: :nothing })
   }
 
   if copy @last_move is some(move) {

@@ -77,6 +77,16 @@ fn Model.take_back(edit self, edit app: App) {
   app.toggle_pause()
 }
 
+// Presses W, and then U after some frames, whether or not the wait has ended by then.
+fn Model.wait_and_take_back(edit self, edit app: App, frames: Int) {
+  if @forecast(app) is not some(:safe(_)) { return }
+
+  @past.push((app.game, app.motion.frame))
+  app.begin_wait()
+  for _ in 0..frames { app.next_frame() }
+  @take_back(edit app)
+}
+
 fn Model.check(edit self, app: App) {
   if app.game.ending == :escaped {
     @best = max(@best else 0, app.game.barrels_out())
@@ -108,6 +118,7 @@ test "U, W, the forecast, the best score and the star agree with a plain model" 
     for action in [Action.hop(:right), :cut_rope, :hop(:left)] { model.act(edit app, action) }
     while app.game.barrels_out() < 2 {
       model.act(edit app, :paddle(:right))
+      if takes_back and rng.below(8) == 0 { model.wait_and_take_back(edit app, rng.below(40)) }
       model.wait(edit app)
     }
   }
@@ -124,6 +135,7 @@ test "U, W, the forecast, the best score and the star agree with a plain model" 
         0 if takes_back => model.take_back(edit app)
         1 => app.toggle_hurry()
         2..=3 => for _ in 0..rng.below(40) { app.next_frame() }
+        4 if takes_back => model.wait_and_take_back(edit app, rng.below(40))
         4..=6 => model.wait(edit app)
 
         // The earlier actions are the likelier, so that he tends to get somewhere.

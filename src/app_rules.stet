@@ -43,14 +43,19 @@ fn after_doing(take game: Game, action: Action) -> Game {
   game
 }
 
-// It's paused at the moment that the last move kept, or at the start if there was none.
+// It's paused just before the last thing that he did, with every move from before that. That's the
+// wait that he's in, or else his last move. If there's neither, it's at the start.
 spec fn goes_back_from(before: App, after: App) -> Bool {
   after.number == before.number
     and after.mode == :paused
     and after.is_under_way()
     and after.refusal is none
     and after.has_gone_back
-    and if before.last_move is some(move) {
+    and if before.mode is :waiting(wait) {
+      after.game == wait.move.game
+        and after.motion.frame == wait.move.motion.frame
+        and after.last_move == before.last_move
+    } else if before.last_move is some(move) {
       after.game == move.game
         and after.motion.frame == move.motion.frame
         and after.last_move == move.earlier
