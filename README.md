@@ -16,7 +16,7 @@ It's made for 80 columns by 24 rows or more, with 256 colors or more. With fewer
 | ↑ | Cut the rope that holds your barrel down |
 | F | Hurry the water, until you next act |
 | W | After a hop or a paddle is refused, wait until it's allowed and then make it. The forecast says how long that is, or that waiting isn't safe or won't help, and then W does nothing |
-| U | Take back your last move, as often as you like, even once the attempt is over |
+| U | Take back the wait that you're in, or else your last move, as often as you like, even once the attempt is over |
 | P | Pause. The arrows then look around |
 | R | Start this crypt again. If that would lose a move it asks first, and Y means yes |
 | Q | Go to the menu, and from there quit, which asks first if there's anything to lose. Your attempt is kept until you press Enter on another crypt |
@@ -59,7 +59,8 @@ A tick is a tenth of a second of the game's time, and a bay is a place one barre
 **Taking back**
 - Every move that isn't refused can be taken back, the latest first, for as long as its attempt is kept.
 - U returns to just before that move, or to when W was pressed if W made it, with the same water, barrels, keeper and breath. With no move left it returns to the crypt's start. The attempt is then under way and paused, with no refusal showing.
-- With no move left and no time gone, U changes nothing, except that it stops a wait. It never changes a best score or a star.
+- During a wait, U returns in the same way to when W was pressed, and keeps every move.
+- With no wait, no move left and no time gone, U changes nothing. It never changes a best score or a star.
 
 **Waiting**
 - A forecast of a safe wait gives the first tick that allows the move. Up to and including that tick, his head stays above water and no barrel sinks. An open barrel goes on filling, though, and nothing is promised about what comes after the move.

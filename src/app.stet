@@ -33,8 +33,9 @@ pub data Wait { move: Move, ticks: Size }
 
 fn Wait.ticks_left(self, game: Game) -> Int { @move.game.ticks + @ticks - game.ticks }
 
-// What U has just done: gone back a move, gone back to the start, or found nothing to take back.
-pub type TakenBack = move(Action) | time | nothing
+// What U has just done: gone back to before a wait or a move, gone back to the start, or found
+// nothing to take back.
+pub type TakenBack = wait | move(Action) | time | nothing
 
 // What's asked before a key throws something away.
 pub type Question = quit | restart
@@ -336,7 +337,9 @@ pub fn App.take_back(edit self) {
     identical(self, App { ..old self, taken_back: :nothing })
   }
 
-  if copy @last_move is some(move) {
+  if copy @mode is :waiting(wait) {
+    @go_back(wait.move.game, wait.move.motion, :wait)
+  } else if copy @last_move is some(move) {
     @go_back(move.game, move.motion, :move(move.action))
     @last_move = move.earlier
   } else if @game.ticks > 0 {
@@ -344,7 +347,6 @@ pub fn App.take_back(edit self) {
     @go_back(start.game, start.motion, :time)
   } else {
     @taken_back = :nothing
-    if @mode is :waiting(_) { @mode = :playing }
   }
 }
 

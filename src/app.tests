@@ -84,6 +84,7 @@ fn Model.wait_and_take_back(edit self, edit app: App, frames: Int) {
   @past.push((app.game, app.motion.frame))
   app.begin_wait()
   for _ in 0..frames { app.next_frame() }
+  @check(app)  // W's move may have been an escape, which counts.
   @take_back(edit app)
 }
 

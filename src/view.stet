@@ -289,6 +289,7 @@ fn underfoot(game: Game) -> Text {
 fn taken_back_text(game: Game, taken_back: TakenBack) -> Text {
   match taken_back {
     :nothing => "Nothing to take back."
+    :wait => "Took back the wait."
     :time => "Took back the time since the start."
     :move(:hop(side)) => "Took back a hop to the {side.name}."
     :move(:paddle(side)) => "Took back a paddle to the {side.name}."

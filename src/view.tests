@@ -971,8 +971,8 @@ test "P stops a wait, and its move is then never made" {
   expect player.app.game.ticks == ticks + 200 and player.app.game.keeper == 3
 }
 
-test "any other key stops a wait, and does just what it would if he had waited by hand" {
-  key = each(left, right, up, down, "s", "a", "d", "f", "p", "u", "r", "q")
+test "any other key but U stops a wait, and does just what it would if he had waited by hand" {
+  key = each(left, right, up, down, "s", "a", "d", "f", "p", "r", "q")
   var player = refused_at_the_sill(), by_hand = refused_at_the_sill()
   _ = player.press("w")
   player.wait(10)
@@ -1302,8 +1302,8 @@ fn moves_kept(take app: App) -> Int {
   var count = 0
   loop {
     app.take_back()
-    if app.taken_back is not some(:move(_)) { return count }
-    count += 1
+    if app.taken_back is some(:time | :nothing) { return count }
+    if app.taken_back is some(:move(_)) { count += 1 }
   }
 }
 
