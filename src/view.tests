@@ -1340,3 +1340,51 @@ test "without a Y, no keys end the program or drop moves that the screen didn't 
     if player.session.has_quit() { return }
   }
 }
+
+// Plays on until that many tenths of a second into the attempt, and returns what came of the last
+// key, and then the forecast or else "".
+fn Player.words_at(edit self, ticks: Int) -> (Text, Text) {
+  _ = @gauge_row_at(ticks)
+  lines = @screen().lines()
+  (lines[22], lines[23].cut_text("←→").0.trim())
+}
+
+// Whether the picture has a rim around that barrel and no other, at a frame in which rims show.
+fn Player.points_out(edit self, barrel: Size?) -> Bool {
+  while @app.motion.frame / 5 % 2 != 0 { @app.next_frame() }
+  var picture = scene.paint(@app.game, @app.motion, @app.focus, 80, 40)
+  if barrel is some(number) { scene.point_out(edit picture, @app.motion.barrels[number]) }
+
+  var session = ui.Session((80, 20))
+  frame = session.render((edit provider) => with ui.View = edit provider {
+    ui.canvas((edit canvas) => picture.show(edit canvas, false))
+  })
+
+  @screen().lines()[1..21] == frame.text().lines()
+}
+
+test "a refusal says that the way is open once it is, and points out no barrel" {
+  var player = after_keys(1, ["d", "d", "d", "d", "", "", "", "s", "s", "d"])
+  for ticks in 50..56 {
+    expect player.words_at(ticks)
+      == ("Your barrel rides 1 hand too high for the arch.", "W waits 1 s")
+    if ticks == 50 { expect player.points_out(0) and not player.points_out(none) }
+  }
+
+  for ticks in [56, 80] {
+    expect player.words_at(ticks) == ("The way is open.", "W goes now")
+  }
+
+  expect player.points_out(none) and player.words_at(85) == ("", "")
+}
+
+test "a refusal's number follows the water, down and up" {
+  var at_the_sill = refused_at_the_sill(), at_the_arch = after_keys(1, ["d", "d", "d", "d"])
+  expect at_the_sill.words_at(45).0 == "The empty barrel ahead needs the water 3 hands deeper."
+  expect at_the_sill.words_at(55).0 == "The empty barrel ahead needs the water 2 hands deeper."
+  expect at_the_sill.words_at(70) == ("", "")
+
+  expect at_the_arch.words_at(30).0 == "Your barrel rides 1 hand too high for the arch."
+  expect at_the_arch.words_at(40).0 == "Your barrel rides 2 hands too high for the arch."
+  expect at_the_arch.words_at(55) == ("", "")
+}
