@@ -1388,3 +1388,9 @@ test "a refusal's number follows the water, down and up" {
   expect at_the_arch.words_at(40).0 == "Your barrel rides 2 hands too high for the arch."
   expect at_the_arch.words_at(55) == ("", "")
 }
+
+test "a refused cut's refusal goes as its barrel sinks" {
+  var player = after_keys(0, [down, "", "", "", "", "", "", up])
+  expect player.words_at(44) == ("This barrel isn't roped.", "")
+  expect player.words_at(45) == ("", "") and player.gauge_row() == "You're standing on stone."
+}
