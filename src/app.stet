@@ -69,6 +69,13 @@ pub type App {
   // A barrel that's pointed out as stuck is still there to be seen.
   claim if @refusal is some(:stuck(number, _)) { @game.places.get(number) is some(:bay(_)) }
 
+  // A refusal is true for as long as it shows.
+  claim if @refusal is some(refusal) {
+    @refused_action is some(action)
+      and not @game.allows(action)
+      and @game.is_true_to_the_hand(action, refusal)
+  }
+
   // A best score changes only to a higher one, which he has just escaped that crypt with.
   claim every method {
     every number, was in old @best {

@@ -216,10 +216,18 @@ pub spec fn Game.allows(self, action: Action) -> Bool {
   }
 }
 
-// Whether a refusal that gives a number gives the hands by which that action really missed.
+// Whether what a refusal says about a barrel is so, and one that gives a number gives the hands by
+// which that action really missed.
 pub spec fn Game.is_true_to_the_hand(self, action: Action, refusal: Refusal) -> Bool {
   match refusal {
-    :over | :no_barrel | :no_rope | :would_sink | :no_footing | :no_headroom => true
+    :over | :no_footing | :no_headroom => true
+    :no_barrel => not @has_a_barrel_in(@keeper)
+    :no_rope => any i in 0..@places.size {
+      @places[i] == :bay(@keeper) and @barrels[i].rope is none
+    }
+    :would_sink => any i in 0..@places.size {
+      @places[i] == :bay(@keeper) and next_number(@barrels[i]) >= 7
+    }
     :out_of_reach(hands) =>
       action is :hop(side) and hands > 0 and hands == @height_in_the_way(side) - (@top(@keeper) + 4)
     :stuck(number, snag) => action is :paddle(side)

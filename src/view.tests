@@ -1,4 +1,5 @@
 // A Session runs the view with no terminal.
+import random
 import ./barrel { Barrel, Cargo }
 import ./crypt { Crypt, Room }
 import ./flood { Height }
@@ -230,19 +231,23 @@ fn Player.fill_to(edit self, draft: Int) {
   @insist(down)
 }
 
+fn Player.follow(edit self, walkthrough: Str) {
+  for key in walkthrough.chars {
+    match key {
+      '<' => @insist(left)
+      '>' => @insist(right)
+      '^' => @insist(up)
+      'a' | 'd' => @insist("{key}")
+      else => @fill_to(key.to_digit(10) else panic("that's not a key"))
+    }
+  }
+}
+
 test "the whole game can be won from the keyboard, at two keys a second" {
   var player = Player(0)
   for number, walkthrough in walkthroughs {
     _ = player.press("\r")
-    for key in walkthrough.chars {
-      match key {
-        '<' => player.insist(left)
-        '>' => player.insist(right)
-        '^' => player.insist(up)
-        'a' | 'd' => player.insist("{key}")
-        else => player.fill_to(key.to_digit(10) else panic("that's not a key"))
-      }
-    }
+    player.follow(walkthrough)
 
     par = stages[number].par
     expect player.screen().contains("Score: {par} barrels. Par is {par}.")
@@ -1341,12 +1346,17 @@ test "without a Y, no keys end the program or drop moves that the screen didn't 
   }
 }
 
-// Plays on until that many tenths of a second into the attempt, and returns what came of the last
-// key, and then the forecast or else "".
+// What came of the last key, without the breath gauge, and then the forecast or else "".
+fn Player.words(edit self) -> (Text, Text) {
+  screen = @screen()
+  [.., row, help] = screen.lines() else panic("the screen has too few rows")
+  said = if row.starts_with("Breath") { row.trim_prefix("Breath ").cut(' ').1 else "" } else { row }
+  (said, help.cut_text("←→").0.trim())
+}
+
 fn Player.words_at(edit self, ticks: Int) -> (Text, Text) {
   _ = @gauge_row_at(ticks)
-  lines = @screen().lines()
-  (lines[22], lines[23].cut_text("←→").0.trim())
+  @words()
 }
 
 // Whether the picture has a rim around that barrel and no other, at a frame in which rims show.
@@ -1393,4 +1403,92 @@ test "a refused cut's refusal goes as its barrel sinks" {
   var player = after_keys(0, [down, "", "", "", "", "", "", up])
   expect player.words_at(44) == ("This barrel isn't roped.", "")
   expect player.words_at(45) == ("", "") and player.gauge_row() == "You're standing on stone."
+}
+
+fn try_out(take game: Game, action: Action) -> Refusal? {
+  game.act(action) catch refusal { return refusal }
+  none
+}
+
+// The barrel that the words of that move's refusal would be about.
+fn spoken_of(game: Game, action: Action) -> Size? {
+  refusal = try try_out(game, action)
+  if refusal is :stuck(number, _) { return number }
+  is_his = explanation(game, refusal).lower_ascii().contains("this barrel")
+  if is_his { game.barrel_in(game.keeper) } else { none }
+}
+
+// A plain model of what the screen says about a refused move, which it tries again at every frame.
+type Watcher { refused: Action? = none, frames_left: Int = 0, first_barrel: Size? = none }
+
+fn Watcher.act(edit self, edit player: Player, key: Str, action: Action) {
+  game = player.app.game
+  self = if try_out(game, action) is none {
+    Watcher {}
+  } else {
+    Watcher { refused: action, frames_left: 61, first_barrel: spoken_of(game, action) }
+  }
+
+  _ = player.press(key)
+}
+
+fn Watcher.next_frame(edit self, edit app: App) {
+  barrel = if @refused is some(action) { spoken_of(app.game, action) } else { none }
+  app.next_frame()
+  @frames_left -= 1
+  for named in [@first_barrel, barrel] {
+    if named is some(number) and app.game.places[number] is :sunk(_) { @frames_left = 0 }
+  }
+}
+
+fn Watcher.check(self, edit player: Player) {
+  game = player.app.game
+  if game.ending is not none { return }
+
+  (said, forecast) = player.words()
+  var words = ""
+  if @refused is some(action) and @frames_left > 0 {
+    words = "The way is open."
+    if try_out(game, action) is some(refusal) { words = explanation(game, refusal) }
+  }
+
+  expect said.trim_suffix("Time hurries by…") == words
+  expect (forecast != "") == (words != "" and @refused is some(:hop(_) | :paddle(_)))
+  expect (forecast == "W goes now") == (words == "The way is open.")
+}
+
+test "whatever the screen says about a refused move is true at that moment" (seed: u32) {
+  set_time_limit(120s)
+  keys: List<(Str, Action)> = [
+    ("d", :paddle(:right)),
+    (down, :stopper),
+    (right, :hop(:right)),
+    (up, :cut_rope),
+    ("s", :fill),
+    (left, :hop(:left)),
+    ("a", :paddle(:left)),
+  ]
+  var rng = random.new(seed), watcher = Watcher {}
+  number = rng.below(stages.size)
+  var player = Player(number)
+  player.session.resize((80, 4))  // It's quicker with no picture.
+  _ = player.press("\r")
+  player.follow(walkthroughs[number].first_bytes(rng.below(walkthroughs[number].size)))
+
+  for _ in 0..16 {
+    if player.app.game.ending is not none { return }
+    match rng.below(8) {
+      0 => _ = player.press("f")
+      else => {
+        (key, action) = keys[min(rng.below(7), rng.below(7))]
+        watcher.act(edit player, key, action)
+      }
+    }
+
+    watcher.check(edit player)
+    for _ in 0..min(rng.below(90), rng.below(90)) {
+      watcher.next_frame(edit player.app)
+      watcher.check(edit player)
+    }
+  }
 }
