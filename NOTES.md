@@ -13,7 +13,7 @@ None.
 7. Every crypt can be escaped with its par of barrels, at a human pace.
 8. Moving through the menu never changes my attempt, my best scores or my stars.
 9. Nothing that moves is ever drawn over stone.
-10. A refusal gives the true number of hands that it missed by.
+10. Whatever the screen says about a refused move is true at that moment, including the number of hands that it misses by.
 11. The gauge shows what my barrel really draws, right up to when it sinks.
 12. Taking back gives me exactly a moment that this attempt really had, and the same keys from there give the same game. It's the only way that time runs backward, so rule 4 is about time that runs forward.
 13. The forecast is true, and W gives just what waiting by hand and then pressing the key would.
@@ -41,7 +41,8 @@ None.
 - He needs room to crouch in a bay that he lands in or leaps over. Under an arch he can count on a barrel's dip, but only as far as the floor lets it sink.
 - He drowns after six seconds with his head under, and gets his breath back twice as fast. A hurry stops when his head goes under.
 - A line of barrels moves as one, or not at all. Paddling his own barrel up the stairs takes the keeper out too, and hopping out leaves it behind.
-- The reason for a refusal shows for three seconds, or until he acts, begins a wait or takes something back, or the barrel that it names sinks. It gives one obstacle, measured from where the barrel sits.
+- The reason for a refusal shows for three seconds, or until he acts, begins a wait or takes something back, or a barrel sinks that it names, or named at first. "This barrel" is the one under him. It gives one obstacle, measured from where the barrel sits.
+  - It's the reason and the number that the same key would get at that moment, and any barrel that's pointed out is the one that it names. While the move is allowed, it's "The way is open."
 - While the refusal of a hop or a paddle shows, so does a forecast of what would happen to that move if no key were pressed. It takes in every barrel of the line, and is kept up to date.
   - It's "W waits 17 s", rounded up, if the move would become allowed with his head above water after every tick and no barrel sinking. That includes the tick that allows it. Once it's allowed, it's "W goes now".
   - It's "Waiting isn't safe." if the move would become allowed before the attempt is lost, but not in that way, and otherwise "Waiting won't help."

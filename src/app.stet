@@ -37,6 +37,9 @@ fn Wait.ticks_left(self, game: Game) -> Int { @move.game.ticks + @ticks - game.t
 // nothing to take back.
 pub type TakenBack = wait | move(Action) | time | nothing
 
+// That a refusal is showing, since which frame, and which barrel it named then.
+data Notice { frame: Size, barrel: Size? }
+
 // What's asked before a key throws something away.
 pub type Question = quit | restart
 
@@ -54,27 +57,16 @@ pub type App {
   pub readonly best: List<Int?>,
   pub readonly stars: List<Bool>,
   pub readonly mode: Mode = :menu,
-  pub readonly refusal: Refusal? = none,
   pub readonly has_begun: Bool = false,
   pub readonly taken_back: TakenBack? = none,
   pub readonly question: Question? = none,
   has_gone_back: Bool = false,
   last_move: Frozen<Move>? = none,
   refused_action: Action? = none,
-  noticed_at: Size = 0,
+  notice: Notice? = none,
 } where best.size == stages.size and stars.size == stages.size
   // An escape is never left out of the best scores.
   claim if @game.ending == :escaped { @best[@number] is some(best) and best >= @game.score() }
-
-  // A barrel that's pointed out as stuck is still there to be seen.
-  claim if @refusal is some(:stuck(number, _)) { @game.places.get(number) is some(:bay(_)) }
-
-  // A refusal is true for as long as it shows.
-  claim if @refusal is some(refusal) {
-    @refused_action is some(action)
-      and not @game.allows(action)
-      and @game.is_true_to_the_hand(action, refusal)
-  }
 
   // A best score changes only to a higher one, which he has just escaped that crypt with.
   claim every method {
@@ -126,7 +118,7 @@ pub type App {
       and 0 <= waited <= wait.ticks
       and @game == after_ticks(wait.move.game, waited)
       and @last_move == wait.move.earlier
-      and @refusal is none
+      and @notice is none
   }
 
 spec fn is_a_record(game: Game, was: Int?, now: Int?) -> Bool {
@@ -170,13 +162,53 @@ fn has_made_par(game: Game, number: StageNumber) -> Bool {
   game.ending == :escaped and game.score() >= stages[number].par
 }
 
-// The hop or the paddle whose refusal is showing.
-fn App.blocked_move(self) -> Action? {
-  action = try @refused_action
-  if @refusal is not none and action is :hop(_) | :paddle(_) { action } else { none }
+// The move whose refusal is showing. What's said about it is worked out afresh each time, so it's
+// never out of date.
+fn App.noticed_move(self) -> Action? {
+  if @notice is none { none } else { @refused_action }
 }
 
-// It's worked out afresh each time, so it's never out of date.
+// Why that move would be refused now.
+pub fn App.refusal(self) -> Refusal? {
+  claim match result {
+    some(refusal) => @noticed_move() is some(action)
+      and not @game.allows(action)
+      and @game.is_true_to_the_hand(action, refusal)
+    none => if @noticed_move() is some(action) { @game.allows(action) }
+  }
+
+  // A barrel that's pointed out as stuck is still there to be seen.
+  claim if result is some(:stuck(number, _)) { @game.places.get(number) is some(:bay(_)) }
+
+  var trial = copy @game
+  trial.act(try @noticed_move()) catch refusal { return refusal }
+  none
+}
+
+pub fn App.is_way_open(self) -> Bool {
+  claim result == (@noticed_move() is some(action) and @game.allows(action))
+
+  @noticed_move() is not none and @refusal() is none
+}
+
+fn barrel_named(game: Game, refusal: Refusal?) -> Size? {
+  match try refusal {
+    :stuck(number, _) => number
+    :no_rope | :would_sink => game.barrel_in(game.keeper)
+    :over | :no_barrel | :no_footing | :no_headroom | :out_of_reach(_) => none
+  }
+}
+
+fn has_sunk(game: Game, barrel: Size?) -> Bool {
+  barrel is some(number) and game.places[number] is :sunk(_)
+}
+
+// The hop or the paddle whose refusal is showing.
+fn App.blocked_move(self) -> Action? {
+  action = try @noticed_move()
+  if action is :hop(_) | :paddle(_) { action } else { none }
+}
+
 pub fn App.forecast(self) -> Forecast? { forecast_for(@game, try @blocked_move()) }
 
 fn App.enter(edit self, number: StageNumber, mode: Mode) {
@@ -268,12 +300,11 @@ pub fn App.look(edit self, side: Side, middle: Int) { @focus = middle + side.ste
 
 // Any action ends a hurry, even one that's refused.
 pub fn App.act(edit self, action: Action) {
-  claim if @refusal is some(refusal) { @game.is_true_to_the_hand(action, refusal) }
   claim @game == after_doing(old @game, action) and @mode == :playing
   claim if (old @game).allows(action) {
     @last_move is some(move) and move.value == (old self).move_from_here(action)
   } else {
-    @last_move == old @last_move and @refusal is not none and @refused_action == action
+    @last_move == old @last_move and @noticed_move() == action
   }
 
   @make(@move_from_here(action))
@@ -287,12 +318,11 @@ fn App.make(edit self, take move: Move) {
   proved require if @game.ending is none { move.game.ending is none }
 
   @mode = :playing
-  @refusal = none
+  @notice = none
   @taken_back = none
   @game.act(move.action) catch refusal {
-    @refusal = refusal
     @refused_action = move.action
-    @noticed_at = @motion.frame
+    @notice = Notice { frame: @motion.frame, barrel: barrel_named(@game, refusal) }
     return
   }
 
@@ -316,7 +346,7 @@ pub fn App.begin_wait(edit self) {
   if ticks == 0 { return @act(action) }
 
   @mode = :waiting(Wait { move: @move_from_here(action), ticks })
-  @refusal = none
+  @notice = none
   @taken_back = none
 }
 
@@ -367,8 +397,7 @@ fn App.go_back(edit self, game: Game, motion: Motion, taken_back: TakenBack) {
   @has_gone_back = true
   @has_begun = true
   @mode = :paused
-  @refusal = none
-  @noticed_at = @motion.frame
+  @notice = none
 }
 
 // A wait ticks in the same frames as play does, so it ends in step with one that was made by hand.
@@ -399,6 +428,7 @@ pub fn App.next_frame(edit self) {
 
   if @mode is :menu | :paused { return }
 
+  named = barrel_named(@game, @refusal())
   for done in 0..@ticks_due() {
     invariant if @mode is :waiting(wait) {
       waited = (old @game).ticks - wait.move.game.ticks + done
@@ -409,11 +439,13 @@ pub fn App.next_frame(edit self) {
   }
 
   if @mode == :hurrying and @game.is_under_water() { @mode = :playing }
-  if @refusal is some(:stuck(number, _)) and @game.places[number] is not :bay(_) { @refusal = none }
-  if @refusal == :would_sink and @game.barrel_in(@game.keeper) is none { @refusal = none }
+  if has_sunk(@game, named) or has_sunk(@game, @notice?.barrel) { @notice = none }
 
   @motion.advance(@game)
   @focus += (@motion.keeper.x + lookahead - @focus) / 4
-  if @motion.frame - @noticed_at > notice_frames { (@refusal, @taken_back) = (none, none) }
+  if @notice is some(notice) and @motion.frame - notice.frame > notice_frames { @notice = none }
+
+  // All that U can have left showing in play is that it found nothing, at the very start.
+  if @motion.frame > notice_frames { @taken_back = none }
   if @mode is :waiting(wait) and wait.ticks_left(@game) == 0 { @make(wait.move) }
 }

@@ -40,7 +40,7 @@ fn Model.act(edit self, edit app: App, action: Action) {
 }
 
 fn Model.forecast(self, app: App) -> Forecast? {
-  if app.refusal is none { none } else { plain_forecast(app.game, try @refused) }
+  if app.notice is none { none } else { plain_forecast(app.game, try @refused) }
 }
 
 fn Model.wait(edit self, edit app: App) {
@@ -62,7 +62,7 @@ fn Model.wait(edit self, edit app: App) {
     frames += 1
   }
 
-  expect app.game == by_hand.game and app.mode == :playing and app.refusal is none
+  expect app.game == by_hand.game and app.mode == :playing and app.notice is none
   expect app.motion.frame % 2 == by_hand.motion.frame % 2 and frames <= 30
 }
 
@@ -72,7 +72,7 @@ fn Model.take_back(edit self, edit app: App) {
   (game, frame) = @past.pop() else (Game(app.stage().crypt), 0)
   app.take_back()
   expect app.game == game and app.motion.frame == frame
-  expect app.mode == :paused and app.is_under_way() and app.refusal is none
+  expect app.mode == :paused and app.is_under_way() and app.notice is none
   @is_clean = false
   app.toggle_pause()
 }

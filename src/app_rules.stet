@@ -35,7 +35,7 @@ spec fn App.has_seen_out(self, wait: Wait) -> Bool {
     and @last_move is some(move)
     and move.value == wait.move
     and @mode == :playing
-    and @refusal is none
+    and @notice is none
 }
 
 fn after_doing(take game: Game, action: Action) -> Game {
@@ -49,7 +49,7 @@ spec fn goes_back_from(before: App, after: App) -> Bool {
   after.number == before.number
     and after.mode == :paused
     and after.is_under_way()
-    and after.refusal is none
+    and after.notice is none
     and after.has_gone_back
     and if before.mode is :waiting(wait) {
       after.game == wait.move.game

@@ -236,7 +236,7 @@ fn check_frame(game: Game, motion: Motion, focus: Int, stuck: Size?) {
 }
 
 fn App.check(self) {
-  stuck = if @refusal is some(:stuck(number, _)) { number } else { none }
+  stuck = if @refusal() is some(:stuck(number, _)) { number } else { none }
   check_frame(@game, @motion, @focus, stuck)
 }
 
@@ -274,7 +274,7 @@ fn App.insist(edit self, action: Action) {
     for _ in 0..10 { @watch() }
     @act(action)
     @check()
-    if @refusal is none { return }
+    if @refusal() is none { return }
   }
 }
 

@@ -64,7 +64,7 @@ fn show_crypt(app: App, has_colors: Bool) {
   header(app)
   ui.canvas((edit frame) => {
     var picture = scene.paint(app.game, app.motion, app.focus, frame.columns, frame.rows * 2)
-    if app.refusal is some(:stuck(number, _)) and app.motion.frame / 5 % 2 == 0 {
+    if app.refusal() is some(:stuck(number, _)) and app.motion.frame / 5 % 2 == 0 {
       scene.point_out(edit picture, app.motion.barrels[number])
     }
 
@@ -200,8 +200,10 @@ fn status(app: App) {
       ui.label(taken_back_text(app.game, taken_back), style: title_style)
     }
 
-    if app.refusal is some(refusal) {
+    if app.refusal() is some(refusal) {
       ui.label(explanation(app.game, refusal), style: title_style)
+    } else if app.is_way_open() {
+      ui.label("The way is open.", style: title_style)
     } else if app.mode == :hurrying {
       ui.label("Time hurries by…")
     } else if app.mode is :waiting(_) {

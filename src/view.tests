@@ -217,7 +217,7 @@ fn Player.insist(edit self, key: Str) {
   while @app.game.ending is none {
     for _ in 0..500 / frame_time.ms() { @app.next_frame() }
     _ = @press(key)
-    if @app.refusal is none { return }
+    if @app.refusal() is none { return }
   }
 }
 
@@ -690,7 +690,7 @@ test "after drowning, U goes back to before the slip, then to the start, and the
 
 test "U takes back each kind of move and says which, and passes over those that were refused" {
   var player = after_keys(0, ["a", right, "d", up, up, down, down, "d", "a", left, left])
-  expect player.app.refusal is not none
+  expect player.app.refusal() is not none
   cases = [
     ("a hop to the left", 50),
     ("a paddle to the left", 45),
@@ -716,7 +716,7 @@ test "with nothing to take back, U only says so, before an attempt is begun or j
   screen = player.press("u")
   expect screen.contains("Nothing to take back.")
   expect player.app.game == was.game and player.app.motion == was.motion
-  expect player.app.mode == was.mode and player.app.refusal == was.refusal
+  expect player.app.mode == was.mode and player.app.refusal() == was.refusal()
   expect player.app.has_begun == was.has_begun
   if was.mode != :paused { expect screen.contains(before.lines()[22]) }
   if not was.has_begun { expect screen.lines()[..23] == before.lines()[..23] }
@@ -842,7 +842,7 @@ test "a refused paddle has a forecast, which counts down for as long as the refu
     player.wait(1)
   }
 
-  expect player.app.refusal is none and player.last_row().starts_with("←→ hop")
+  expect player.words().0 == "" and player.last_row().starts_with("←→ hop")
 }
 
 test "the forecast says when the move has become allowed" {
@@ -984,7 +984,7 @@ test "any other key but U stops a wait, and does just what it would if he had wa
   while by_hand.app.game.ticks < player.app.game.ticks { by_hand.app.next_frame() }
   _ = player.press(key)
   _ = by_hand.press(key)
-  expect player.app.mode == by_hand.app.mode and player.app.refusal == by_hand.app.refusal
+  expect player.app.mode == by_hand.app.mode and player.app.refusal() == by_hand.app.refusal()
 
   player.wait(50)
   by_hand.wait(50)
@@ -1491,4 +1491,30 @@ test "whatever the screen says about a refused move is true at that moment" (see
       watcher.check(edit player)
     }
   }
+}
+
+test "a refusal that comes to name another barrel points that one out, and goes when it sinks" {
+  var player = after_keys(0, ["d", down, "", "", "d"])
+  expect player.words().0 == "The empty barrel ahead is roped down." and player.points_out(1)
+  expect player.words_at(30).0 == "Your barrel needs the water 1 hand deeper."
+  expect player.points_out(0)
+  expect player.words_at(49).0 != "" and player.words_at(50) == ("", "")
+}
+
+test "a refusal still goes when the barrel that it first named sinks, though the way had opened" {
+  var player = after_keys(2, ["d", down, "d", "", "d"])
+  expect player.words().0 == "Your barrel rides 1 hand too high for the arch."
+  expect player.words_at(49).0 == "The way is open." and player.words_at(50) == ("", "")
+}
+
+test "a refusal that names no barrel stays when his sinks" {
+  var player = after_keys(0, [down, "", "", "", "", "", "", left])
+  expect player.words_at(45).0 == "There's nothing to land on, and you can't swim."
+  expect player.gauge_row() == "You're standing on stone."
+}
+
+test "no barrel is pointed out once the attempt is over" {
+  var player = after_keys(0, [])
+  while player.app.game.ending is none { _ = player.play(["af"]) }
+  expect player.points_out(none)
 }
