@@ -1518,3 +1518,54 @@ test "no barrel is pointed out once the attempt is over" {
   while player.app.game.ending is none { _ = player.play(["af"]) }
   expect player.points_out(none)
 }
+
+test "W still waits for a paddle whose refusal has gone, but only once" {
+  var player = refused_at_the_sill()
+  _ = player.press(each("", "p\r", "q\r\r", "rn\r"))
+  expect player.words_at(80) == ("", "")
+  expect player.wait_for_the_way() == 205 and player.app.game.places[1] == :bay(5)
+  expect player.screen().contains("11 hands to go")
+  expect player.press("w").lines()[22] == "Nothing to wait for."
+  expect player.press("u").contains("18 hands to go") and player.is_paused_at(80)
+  expect player.words().0 == "Took back a paddle to the right."
+}
+
+test "a late W makes the move at once if it's allowed by then" {
+  var player = refused_at_the_sill()
+  expect player.words_at(210) == ("", "")
+  _ = player.press("w")
+  expect player.app.game.keeper == 4 and player.app.game.ticks == 210
+}
+
+test "a late W that can't wait shows the refusal and the forecast for three seconds" {
+  var player = after_keys(1, ["d", "d", "d", "d"])
+  expect player.words_at(60) == ("", "")
+  game = player.app.game
+  _ = player.press("w")
+  expect player.words()
+    == ("Your barrel rides 2 hands too high for the arch.", "Waiting won't help.")
+  expect player.app.game == game and player.app.mode == :playing
+  expect player.words_at(90).1 == "Waiting won't help." and player.words_at(91) == ("", "")
+}
+
+test "with no move to wait for, W says so for three seconds, at the ordinary pace" {
+  to_the_sill = "{right}{up}{left}dddd"
+  var player = after_keys(0, [each("", "{to_the_sill}a", "{to_the_sill}u\r", "{to_the_sill}wp\r")])
+  game = player.app.game
+  expect player.press("w").lines()[22] == "Nothing to wait for." and player.app.game == game
+  player.wait(60)
+  expect player.words() == ("Nothing to wait for.", "") and player.app.game.ticks == game.ticks + 30
+  player.wait(1)
+  expect player.words() == ("", "")
+}
+
+test "with no move to wait for, W leaves a hurry and another refusal as they were" {
+  (keys, words) = each(
+    ("f", "Time hurries by…"),
+    ("a{up}", "This barrel isn't roped."),
+    ("sssss", "Another hand would sink this barrel."),
+  )
+  var player = after_keys(0, [keys])
+  expect player.press("w").lines()[22] == "Nothing to wait for. {words}"
+  expect "Breath oooooooooo {player.words().0}".char_count() <= 80
+}
