@@ -1418,8 +1418,14 @@ fn spoken_of(game: Game, action: Action) -> Size? {
   if is_his { game.barrel_in(game.keeper) } else { none }
 }
 
-// A plain model of what the screen says about a refused move, which it tries again at every frame.
-type Watcher { refused: Action? = none, frames_left: Int = 0, first_barrel: Size? = none }
+// A plain model of what the screen says about a refused move, which it tries again at every frame,
+// and of W's answers. `idle_frames` is how much longer it says that there's nothing to wait for.
+type Watcher {
+  refused: Action? = none,
+  frames_left: Int = 0,
+  first_barrel: Size? = none,
+  idle_frames: Int = 0,
+}
 
 fn Watcher.act(edit self, edit player: Player, key: Str, action: Action) {
   game = player.app.game
@@ -1432,10 +1438,37 @@ fn Watcher.act(edit self, edit player: Player, key: Str, action: Action) {
   _ = player.press(key)
 }
 
+// W always answers: with the move, with why it can't be waited for, or that there's none.
+fn Watcher.wait(edit self, edit player: Player) {
+  var game = copy player.app.game, mode = player.app.mode
+  match @refused {
+    some(action) if action is :hop(_) | :paddle(_) => {
+      if forecast.forecast_for(game, action) is :safe(ticks) {
+        for _ in 0..ticks { game.tick() }
+        game.act(action)
+        (self, mode) = (Watcher {}, :playing)
+      } else {
+        (@frames_left, @first_barrel) = (61, spoken_of(game, action))
+      }
+    }
+    else => @idle_frames = 61
+  }
+
+  _ = player.wait_for_the_way()
+  expect player.app.game == game and player.app.mode == mode
+}
+
+fn Watcher.take_back(edit self, edit player: Player) {
+  if player.app.game.ticks == 0 { return }
+  _ = player.press("u\r")
+  self = Watcher {}
+}
+
 fn Watcher.next_frame(edit self, edit app: App) {
   barrel = if @refused is some(action) { spoken_of(app.game, action) } else { none }
   app.next_frame()
   @frames_left -= 1
+  @idle_frames -= 1
   for named in [@first_barrel, barrel] {
     if named is some(number) and app.game.places[number] is :sunk(_) { @frames_left = 0 }
   }
@@ -1452,12 +1485,13 @@ fn Watcher.check(self, edit player: Player) {
     if try_out(game, action) is some(refusal) { words = explanation(game, refusal) }
   }
 
-  expect said.trim_suffix("Time hurries by…") == words
+  idle = if @idle_frames > 0 { "Nothing to wait for." } else { "" }
+  expect said.trim_suffix("Time hurries by…").trim() == "{idle} {words}".trim()
   expect (forecast != "") == (words != "" and @refused is some(:hop(_) | :paddle(_)))
   expect (forecast == "W goes now") == (words == "The way is open.")
 }
 
-test "whatever the screen says about a refused move is true at that moment" (seed: u32) {
+test "whatever the screen says about a refused move is true, and W always answers" (seed: u32) {
   set_time_limit(120s)
   keys: List<(Str, Action)> = [
     ("d", :paddle(:right)),
@@ -1475,10 +1509,13 @@ test "whatever the screen says about a refused move is true at that moment" (see
   _ = player.press("\r")
   player.follow(walkthroughs[number].first_bytes(rng.below(walkthroughs[number].size)))
 
-  for _ in 0..16 {
+  for _ in 0..28 {
     if player.app.game.ending is not none { return }
-    match rng.below(8) {
+    match rng.below(14) {
       0 => _ = player.press("f")
+      1 => _ = player.press("p\r")
+      2 => watcher.take_back(edit player)
+      3..=5 => watcher.wait(edit player)
       else => {
         (key, action) = keys[min(rng.below(7), rng.below(7))]
         watcher.act(edit player, key, action)
