@@ -46,7 +46,10 @@ None.
 - While the refusal of a hop or a paddle shows, so does a forecast of what would happen to that move if no key were pressed. It takes in every barrel of the line, and is kept up to date.
   - It's "W waits 17 s", rounded up, if the move would become allowed with his head above water after every tick and no barrel sinking. That includes the tick that allows it. Once it's allowed, it's "W goes now".
   - It's "Waiting isn't safe." if the move would become allowed before the attempt is lost, but not in that way, and otherwise "Waiting won't help."
-- W acts only when the forecast names it. It runs time on, for two seconds of real time at most, and makes the move at the first tick that allows it. Play then goes on at the ordinary pace, even if it was hurried.
+- W is for the last hop or paddle that was refused, even once its refusal has gone, until he next asks for a move, begins a wait or takes something back. A pause and the menu keep it. W goes by that moment's forecast.
+  - If that's safe, it runs time on, for two seconds of real time at most, and makes the move at the first tick that allows it. Play then goes on at the ordinary pace, even if it was hurried.
+  - Otherwise it shows the refusal and the forecast for three seconds from then, even if they're already showing, and changes nothing else.
+  - With no such move it says "Nothing to wait for." for three seconds, or until he acts or takes something back, and changes nothing else. That's beside any other refusal, or the words about a hurry.
 - W does nothing during a wait. U returns to when W was pressed, keeps every earlier move and says "Took back the wait.", which costs the attempt its star. Any other key of play stops the wait there, without the move, and then does its usual job.
 - A move is a hop, a paddle, a pull or plug of a stopper, an S or a cut, that wasn't refused. A stopper that goes back by itself isn't one. U returns to the moment just before the last one, or to when W was pressed if W made it. With no move left it goes to the crypt's start, and if no time has gone either, it says "Nothing to take back." and changes nothing.
 - U works in play, while paused and once the attempt is over, but not in the menu. It leaves the attempt under way and paused, with every figure at rest and the keeper in view. Until play resumes, the screen shows what was taken back and his gauges, in place of the briefing.

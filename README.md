@@ -15,7 +15,7 @@ It's made for 80 columns by 24 rows or more, with 256 colors or more. With fewer
 | S | Let one more hand into your barrel, which then plugs itself, wherever you are. Press it again for another hand, or ↓ to plug it now. It's refused if that hand would sink the barrel |
 | ↑ | Cut the rope that holds your barrel down |
 | F | Hurry the water, until you next act |
-| W | After a hop or a paddle is refused, wait until it's allowed and then make it. The forecast says how long that is, or that waiting isn't safe or won't help, and then W does nothing |
+| W | After a hop or a paddle is refused, wait until it's allowed and then make it. The forecast says how long that is. If waiting isn't safe or won't help, W only says so. It's for that move until you ask for another, begin a wait or take something back |
 | U | Take back the wait that you're in, or else your last move, as often as you like, even once the attempt is over |
 | P | Pause. The arrows then look around |
 | R | Start this crypt again. If that would lose a move it asks first, and Y means yes |

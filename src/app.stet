@@ -48,6 +48,9 @@ pub type Question = quit | restart
 // `focus` is the column of pixels that the screen is centered on, as far as the crypt's ends allow.
 // `best` has the best score in each crypt that the keeper has got out of, and `stars` says which
 // crypts have earned one.
+// `refused_action` is the last move that he asked for, if it was refused. It outlasts its `notice`,
+// since W is still for it. `idle_wait_at` is the frame in which W found nothing to wait for, for as
+// long as that's said.
 pub type App {
   pub readonly number: StageNumber,
   pub readonly highlighted: StageNumber,
@@ -64,6 +67,7 @@ pub type App {
   last_move: Frozen<Move>? = none,
   refused_action: Action? = none,
   notice: Notice? = none,
+  idle_wait_at: Size? = none,
 } where best.size == stages.size and stars.size == stages.size
   // An escape is never left out of the best scores.
   claim if @game.ending == :escaped { @best[@number] is some(best) and best >= @game.score() }
@@ -119,6 +123,7 @@ pub type App {
       and @game == after_ticks(wait.move.game, waited)
       and @last_move == wait.move.earlier
       and @notice is none
+      and @refused_action is none
   }
 
 spec fn is_a_record(game: Game, was: Int?, now: Int?) -> Bool {
@@ -180,8 +185,11 @@ pub fn App.refusal(self) -> Refusal? {
   // A barrel that's pointed out as stuck is still there to be seen.
   claim if result is some(:stuck(number, _)) { @game.places.get(number) is some(:bay(_)) }
 
-  var trial = copy @game
-  trial.act(try @noticed_move()) catch refusal { return refusal }
+  refusal_of(@game, try @noticed_move())
+}
+
+fn refusal_of(take game: Game, action: Action) -> Refusal? {
+  game.act(action) catch refusal { return refusal }
   none
 }
 
@@ -203,13 +211,17 @@ fn has_sunk(game: Game, barrel: Size?) -> Bool {
   barrel is some(number) and game.places[number] is :sunk(_)
 }
 
-// The hop or the paddle whose refusal is showing.
+// The hop or the paddle that W is for.
 fn App.blocked_move(self) -> Action? {
-  action = try @noticed_move()
+  action = try @refused_action
   if action is :hop(_) | :paddle(_) { action } else { none }
 }
 
-pub fn App.forecast(self) -> Forecast? { forecast_for(@game, try @blocked_move()) }
+pub fn App.forecast(self) -> Forecast? {
+  if @notice is none { none } else { forecast_for(@game, try @blocked_move()) }
+}
+
+pub fn App.found_nothing_to_wait_for(self) -> Bool { @idle_wait_at is not none }
 
 fn App.enter(edit self, number: StageNumber, mode: Mode) {
   proved require mode is :menu | :paused
@@ -302,7 +314,9 @@ pub fn App.look(edit self, side: Side, middle: Int) { @focus = middle + side.ste
 pub fn App.act(edit self, action: Action) {
   claim @game == after_doing(old @game, action) and @mode == :playing
   claim if (old @game).allows(action) {
-    @last_move is some(move) and move.value == (old self).move_from_here(action)
+    @last_move is some(move)
+      and move.value == (old self).move_from_here(action)
+      and @refused_action is none
   } else {
     @last_move == old @last_move and @noticed_move() == action
   }
@@ -318,36 +332,57 @@ fn App.make(edit self, take move: Move) {
   proved require if @game.ending is none { move.game.ending is none }
 
   @mode = :playing
-  @notice = none
-  @taken_back = none
-  @game.act(move.action) catch refusal {
-    @refused_action = move.action
-    @notice = Notice { frame: @motion.frame, barrel: barrel_named(@game, refusal) }
-    return
-  }
+  @clear_answers()
+  @game.act(move.action) catch _ { return @show_refusal(move.action) }
 
   @last_move = Frozen.of(move)
   if @game.ending == :escaped { @best[@number] = max(@game.score(), @best[@number] else 0) }
   if not @has_gone_back and has_made_par(@game, @number) { @stars[@number] = true }
 }
 
-// A wait clears the refusal, so there's nothing for a second W to do.
+fn App.show_refusal(edit self, action: Action) {
+  proved require @mode is not :waiting(_)
+
+  @refused_action = action
+  @notice = Notice { frame: @motion.frame, barrel: barrel_named(@game, refusal_of(@game, action)) }
+}
+
+// Forgets what came of the keys before this one.
+fn App.clear_answers(edit self) {
+  @refused_action = none
+  @notice = none
+  @idle_wait_at = none
+  @taken_back = none
+}
+
 pub fn App.begin_wait(edit self) {
-  claim match (old self).forecast() {
-    some(:safe(0)) => has_made_a_move(old self, self) and @last_move?.action == old @refused_action
-    some(:safe(ticks)) => @game == old @game
-      and old @refused_action is some(action)
-      and @mode == :waiting(Wait { move: (old self).move_from_here(action), ticks })
-    else => identical(self, old self)
+  claim if old @mode is :waiting(_) {
+    identical(self, old self)
+  } else if (old self).blocked_move() is some(action) {
+    match forecast_for(old @game, action) {
+      :safe(0) => has_made_a_move(old self, self) and @last_move?.action == action
+      :safe(ticks) => @game == old @game
+        and @mode == :waiting(Wait { move: (old self).move_from_here(action), ticks })
+      else => @noticed_move() == action and identical(self, App { ..old self, notice: @notice })
+    }
+  } else {
+    identical(self, App { ..old self, idle_wait_at: @motion.frame })
   }
 
-  action = @blocked_move() else return
-  :safe(ticks) = forecast_for(@game, action) else return
-  if ticks == 0 { return @act(action) }
+  if @mode is :waiting(_) { return }
+  action = @blocked_move() else {
+    @idle_wait_at = @motion.frame
+    return
+  }
 
-  @mode = :waiting(Wait { move: @move_from_here(action), ticks })
-  @notice = none
-  @taken_back = none
+  match forecast_for(@game, action) {
+    :safe(0) => @act(action)
+    :safe(ticks) => {
+      @clear_answers()
+      @mode = :waiting(Wait { move: @move_from_here(action), ticks })
+    }
+    :unsafe | :hopeless => @show_refusal(action)
+  }
 }
 
 pub fn App.finish_wait(edit self) {
@@ -390,6 +425,7 @@ pub fn App.take_back(edit self) {
 fn App.go_back(edit self, game: Game, motion: Motion, taken_back: TakenBack) {
   proved require game.ending is none
 
+  @clear_answers()
   @motion = motion.at_rest(game)
   @focus = @motion.keeper.x + lookahead
   @game = game
@@ -397,7 +433,6 @@ fn App.go_back(edit self, game: Game, motion: Motion, taken_back: TakenBack) {
   @has_gone_back = true
   @has_begun = true
   @mode = :paused
-  @notice = none
 }
 
 // A wait ticks in the same frames as play does, so it ends in step with one that was made by hand.
@@ -418,6 +453,9 @@ pub fn App.next_frame(edit self) {
   claim @number == old @number and @highlighted == old @highlighted
   claim @has_begun == old @has_begun and @has_gone_back == old @has_gone_back
   claim @game.ticks >= (old @game).ticks
+
+  // However long he takes, W is still for the same move.
+  claim @refused_action == old @refused_action
 
   // A wait goes on until it makes its move, and nothing else here makes one.
   claim if old @mode is :waiting(wait) {
@@ -444,6 +482,7 @@ pub fn App.next_frame(edit self) {
   @motion.advance(@game)
   @focus += (@motion.keeper.x + lookahead - @focus) / 4
   if @notice is some(notice) and @motion.frame - notice.frame > notice_frames { @notice = none }
+  if @idle_wait_at is some(frame) and @motion.frame - frame > notice_frames { @idle_wait_at = none }
 
   // All that U can have left showing in play is that it found nothing, at the very start.
   if @motion.frame > notice_frames { @taken_back = none }

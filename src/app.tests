@@ -34,24 +34,34 @@ type Model {
 }
 
 fn Model.act(edit self, edit app: App, action: Action) {
-  @refused = if action is :hop(_) | :paddle(_) { action } else { none }
-  if is_allowed(app.game, action) { @past.push((app.game, app.motion.frame)) }
+  @refused = none
+  if is_allowed(app.game, action) {
+    @past.push((app.game, app.motion.frame))
+  } else if action is :hop(_) | :paddle(_) {
+    @refused = action
+  }
+
   app.act(action)
 }
 
-fn Model.forecast(self, app: App) -> Forecast? {
-  if app.notice is none { none } else { plain_forecast(app.game, try @refused) }
-}
+fn Model.forecast(self, app: App) -> Forecast? { plain_forecast(app.game, try @refused) }
 
 fn Model.wait(edit self, edit app: App) {
   var by_hand = copy app, frames = 0
   app.begin_wait()
   if @forecast(by_hand) is not some(:safe(_)) {
-    expect app == by_hand
+    expect app
+      == if @refused is none {
+        App { ..by_hand, idle_wait_at: app.motion.frame }
+      } else {
+        App { ..by_hand, notice: app.notice }
+      }
+
+    expect app.forecast() == @forecast(app)
     return
   }
 
-  action = @refused else panic("a forecast is about a move")
+  action = @refused.take() else panic("a forecast is about a move")
   @past.push((by_hand.game, by_hand.motion.frame))
   if by_hand.mode == :hurrying { by_hand.toggle_hurry() }
   while not is_allowed(by_hand.game, action) { by_hand.next_frame() }
@@ -74,6 +84,7 @@ fn Model.take_back(edit self, edit app: App) {
   expect app.game == game and app.motion.frame == frame
   expect app.mode == :paused and app.is_under_way() and app.notice is none
   @is_clean = false
+  @refused = none
   app.toggle_pause()
 }
 
@@ -95,7 +106,7 @@ fn Model.check(edit self, app: App) {
   }
 
   expect app.best[app.number] == @best and app.stars[app.number] == @has_star
-  expect app.forecast() == @forecast(app)
+  expect app.forecast() == if app.notice is none { none } else { @forecast(app) }
 }
 
 test "U, W, the forecast, the best score and the star agree with a plain model" (seed: u32) {

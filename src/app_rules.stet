@@ -50,6 +50,7 @@ spec fn goes_back_from(before: App, after: App) -> Bool {
     and after.mode == :paused
     and after.is_under_way()
     and after.notice is none
+    and after.refused_action is none
     and after.has_gone_back
     and if before.mode is :waiting(wait) {
       after.game == wait.move.game

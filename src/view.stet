@@ -200,6 +200,7 @@ fn status(app: App) {
       ui.label(taken_back_text(app.game, taken_back), style: title_style)
     }
 
+    if app.found_nothing_to_wait_for() { ui.label("Nothing to wait for.", style: title_style) }
     if app.refusal() is some(refusal) {
       ui.label(explanation(app.game, refusal), style: title_style)
     } else if app.is_way_open() {

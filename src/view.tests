@@ -869,7 +869,8 @@ test "waiting isn't safe until the barrel that's open has sunk" {
   var player = refused_with_a_barrel_open()
   while player.app.game.places[0] is not :sunk(_) {
     was = player.app
-    expect player.press("w").contains("Waiting isn't safe.  ") and player.app == was
+    expect player.press("w").contains("Waiting isn't safe.  ")
+    expect player.app.game == was.game and player.app.mode == was.mode
     player.wait(1)
   }
 
