@@ -330,6 +330,7 @@ fn App.move_from_here(self, action: Action) -> Move {
 
 fn App.make(edit self, take move: Move) {
   proved require if @game.ending is none { move.game.ending is none }
+  claim if (old @game).allows(move.action) { @refused_action is none and @notice is none }
 
   @mode = :playing
   @clear_answers()
