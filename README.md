@@ -48,7 +48,8 @@ A tick is a tenth of a second of the game's time, and a bay is a place one barre
 - Paddling is allowed exactly when every barrel in his line can move, and it moves just those. Pulling a stopper or cutting a rope changes only the barrel under him. An action that's refused changes nothing in the crypt.
 - S sets his barrel to fill to one hand more than it draws, or raises its number by one if it's already set. It changes nothing else in the crypt. It's refused exactly when the number would be 7, he isn't on a barrel or the attempt is over. A refused S doesn't plug an open barrel, so one that ↓ has opened can still sink.
 - ↓ plugs his barrel if it's open, and forgets its number. Otherwise it pulls the stopper.
-- A refusal's number is true when the key is pressed, though it isn't kept up to date while it shows. For a hop, it's how far out of reach the first thing in the way is. For a paddle, it's how far the barrel that it names, which is in his line, is from clearing the next floor, arch or landing.
+- While a refusal shows, its move would be refused at that moment, and when the way is said to be open, it would be allowed. A barrel that a refusal speaks of hasn't sunk.
+- A refusal's number is true for as long as it shows. For a hop, it's how far out of reach the first thing in the way is. For a paddle, it's how far the barrel that it names, which is in his line, is from clearing the next floor, arch or landing.
 - His breath lasts 60 ticks with his head under, and comes back twice as fast. An attempt is lost exactly when it runs out or the water in the last chamber gets to the red mark. Once an attempt is over, neither time nor a move changes it.
 
 **The score**
@@ -65,11 +66,17 @@ A tick is a tenth of a second of the game's time, and a bay is a place one barre
 **Waiting**
 - A forecast of a safe wait gives the first tick that allows the move. Up to and including that tick, his head stays above water and no barrel sinks. An open barrel goes on filling, though, and nothing is promised about what comes after the move.
 - "Isn't safe" means that his head would go under or a barrel would sink by the time the move was allowed. "Won't help" means that it would never be allowed if no key were pressed.
-- W changes nothing unless the forecast is safe. A wait that isn't stopped can end only by making its move, with just the result of waiting that long by hand and then pressing the key. It leaves no hurry on. That it does end, and how soon, is only tested.
+- Time alone never changes which move W is for. W makes that move if it's allowed, and begins a wait if the forecast is safe. Otherwise, or with no such move, it changes only what the screen says. During a wait it does nothing.
+- A wait that isn't stopped can end only by making its move, with just the result of waiting that long by hand and then pressing the key. It leaves no hurry on. That it does end, and how soon, is only tested.
 
 **The menu**
 - Opening the menu or moving through it changes no best score or star. An attempt that's under way stays as it was, with all of its moves.
 - Choosing that attempt's crypt returns to it, paused and unchanged. Choosing another drops it, and opens the new one, not yet begun.
+
+**The questions**
+- Asking to restart an attempt that's under way and has a move only pauses it and puts the question. Otherwise it starts a new attempt at once.
+- Asking to quit only puts the question, unless there's no best score, no star and no attempt under way.
+- Answering no changes nothing but that the question goes.
 
 **The picture**
 - Nothing is painted over a pixel that has been painted as stone. That the stone is painted first, and in the right places, is only tested.
@@ -78,7 +85,8 @@ A tick is a tenth of a second of the game's time, and a bay is a place one barre
 ## What's only tested
 - That water does spill over sills and trickle through grates, and how fast.
 - That each crypt can be escaped with its par at two keys a second, both by the rules alone and from the keyboard.
-- Which reason is given for a refusal.
+- Which reason is given for a refusal, which barrel is pointed out, and that the refusal goes after three seconds or when a barrel that it names sinks.
+- That Q and R ask, that only Y means yes, and that Ctrl-C never asks. That Q doesn't ask when there's nothing to lose.
 - When a forecast is shown, that it's about the move that was refused, and its words and seconds.
 - That a wait takes under two seconds, and that other keys stop it.
 - That the same keys give the same game after U, and that the picture then shows that moment at once, with the keeper in view.
@@ -102,6 +110,6 @@ A tick is a tenth of a second of the game's time, and a bay is a place one barre
 | game.stet | The rules of one attempt |
 | rules.stet | The same rules again, as the terms that game.stet's claims use |
 | forecast.stet | What waiting would do for a refused move |
-| app.stet, app_rules.stet | The menu, the pace, taking back, waiting and the stars, and the terms that their claims use |
+| app.stet, app_rules.stet | The menu, the questions, the pace, refusals, taking back, waiting and the stars, and the terms that their claims use |
 | view.stet, main.stet | The text and the keys, and the terminal |
 | motion.stet, scene.stet, picture.stet | Animation, painting, and pixels |
