@@ -1318,14 +1318,22 @@ const stray_keys: List<Text> = ["q", "r", "Q", "R", "\x1b", "\r", "p", "u", "w",
   + [left, right, up, down]
   + ["n", " ", "\t", "\x7f", "\x19", "\x1a", "\x0c", "\x1bOP"]
 
-test "any other key means no, and does nothing else" {
+test "any other key means no, and does nothing else, even with Alt" {
   (place, asking_key) = each(("q", "q"), ("q{down}", "q"), ("p", "r"), ("u", "r"))
   var player = partway_through()
   (screen, was) = (player.press(place), player.app)
   for key in stray_keys {
     expect player.press(asking_key).contains("Y means yes")
     player.wait(2)
-    expect player.press(key) == screen and player.app == was and not player.session.has_quit()
+    _ = player.press(key)
+    player.wait(1)
+    expect player.screen() == screen and player.app == was and not player.session.has_quit()
+  }
+
+  for key in ["q", "r", "u", "p", "y", "\r"] {
+    expect player.press(asking_key).contains("Y means yes")
+    expect player.press_with_alt(key) == screen and player.app == was
+    expect not player.session.has_quit()
   }
 }
 
