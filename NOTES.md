@@ -61,8 +61,8 @@ None.
 - An attempt is under way from when it's begun until it's over or restarted, and again if its ending is taken back. Only one is kept. The menu marks its crypt, and says whether Enter will resume it or drop it.
 - Enter on that crypt returns to the attempt, paused and exactly as it was left. Enter on another drops it, with no score, and opens that crypt afresh.
 - Q in the menu asks "Quit, and lose everything?" if there's a best score, even of 0, a star or an attempt under way. R pauses, as P does, and asks "Start this crypt again?" if the attempt is under way and has a move to take back. Otherwise both act at once.
-  - Y means yes, and Ctrl-C ends the program without asking, as it does everywhere. Any other key, even Ctrl-Z, means no and does nothing else: he's back in the menu, or paused.
-  - Alt with a key is two keys, Esc and then that one.
+  - Y means yes, and Ctrl-C ends the program without asking, as it does everywhere. Any other key, even Ctrl-Z or one with Alt, means no and does nothing else: he's back in the menu, or paused.
+  - Except at a question, Alt with a key is two keys, Esc and then that one.
 - The header and the picture behind the menu show the highlighted crypt.
 - Each screen's help names the keys that work there, but play's leaves R and Q to the pause, and none names Esc, which opens the menu as Q does. A forecast shares the help's row, which then has shorter words and one space between keys.
 - Every screen fits 80 by 24, with a picture of the same height.

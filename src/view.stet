@@ -1,4 +1,5 @@
 // What the screen shows, and what each key does.
+import bytes { encode_to, try_decode }
 import extra/term_ui as ui
 import extra/tui { Key, Style }
 import ./app { App, Question, TakenBack, frame_time, ticks_per_second }
@@ -14,6 +15,9 @@ const help_style = Style { dim: true }
 
 // A slow terminal skips frames, so a wait that has taken this long is finished at once.
 const longest_wait = 1.7s
+
+// A key that comes this soon after an Esc was pressed with Alt.
+const alt_gap = 20ms
 
 const premise = "The water is rising, and the cellar keeper can't swim. Get him to the stairs with "
   + "as many barrels as you can. A barrel that takes on water can duck under an arch, but it will "
@@ -97,18 +101,26 @@ fn ask(edit app: App, question: Question) {
     ui.label("Y means yes. Any other key means no.", align: :center)
   })
 
-  ui.intercept_keys(event => {
-    match event {
-      :key(:char('c'), :ctrl) => return false
-      :key(:char('y' | 'Y'), :plain) => match question {
-        :quit => ui.quit()
-        :restart => app.restart()
+  // Alt and a key arrive as Esc and that key. So the question stays for a moment after an Esc, and
+  // takes that key too, which would otherwise go on to do its usual job.
+  ui.with_state("answer", "", false, try_decode<Bool>, encode_to<Bool>, (edit is_after_escape) => {
+    ui.intercept_keys(event => {
+      match event {
+        :key(:char('c'), :ctrl) => return false
+        :key(:escape, _) if not is_after_escape => is_after_escape = true
+        :key(:char('y' | 'Y'), :plain) if not is_after_escape => match question {
+          :quit => ui.quit()
+          :restart => app.restart()
+        }
+        :key(_, _) => app.answer_no()
+        else => return false
       }
-      :key(_, _) => app.answer_no()
-      else => return false
-    }
 
-    true
+      true
+    })
+
+    if is_after_escape and ui.after("alt", alt_gap) { app.answer_no() }
+    if app.question is none { is_after_escape = false }
   })
 }
 

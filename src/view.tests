@@ -1337,6 +1337,12 @@ test "any other key means no, and does nothing else, even with Alt" {
   }
 }
 
+test "a Y still means yes just after a no that had Alt" {
+  var player = partway_through()
+  player.session.send_keys("r\x1bury", uses_alt: false)
+  expect player.screen().contains("Enter begin")
+}
+
 test "without a Y, no keys end the program or drop moves that the screen didn't warn of" (
   number: app.StageNumber,
   moves: Moves,
