@@ -88,6 +88,7 @@ A tick is a tenth of a second of the game's time, and a bay is a place one barre
 - Which reason is given for a refusal, which barrel is pointed out, and that the refusal goes after three seconds or when a barrel that it names sinks.
 - That Q and R ask, that only Y means yes, and that Ctrl-C never asks. That Q doesn't ask when there's nothing to lose.
 - When a forecast is shown, that it's about the move that was refused, and its words and seconds.
+- That W is for the last hop or paddle that was refused, and what it says when it can't wait.
 - That a wait takes under two seconds, and that other keys stop it.
 - That the same keys give the same game after U, and that the picture then shows that moment at once, with the keeper in view.
 - That the gauges show the truth: what his barrel draws until it sinks, the number that it's filling to, his breath, and the hands to go to the red mark.
