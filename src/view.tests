@@ -1,43 +1,9 @@
-// A Session runs the view with no terminal.
 import random
 import ./barrel { Barrel, Cargo }
 import ./crypt { Crypt, Room }
 import ./flood { Height }
+import ./view_tests/player { Player, after_keys, down, left, right, up }
 import ./walkthroughs { walkthroughs }
-
-const left = "\x1b[D"
-const right = "\x1b[C"
-const up = "\x1b[A"
-const down = "\x1b[B"
-
-type Player { app: App, session: ui.Session }
-
-// Chooses a crypt from the menu.
-fn Player.new(number: app.StageNumber) -> Player {
-  var player = Player { app: App(), session: ui.Session((80, 24)) }
-  _ = player.press(down.repeat(number) + "\r")
-  player
-}
-
-fn Player.frame(edit self) -> tui.Frame {
-  edit shown = @app
-  @session.render((edit provider) => with ui.View = edit provider { show(edit shown, false) })
-}
-
-fn Player.screen(edit self) -> Text { @frame().text() }
-
-// Returns the screen after the keys.
-fn Player.press(edit self, keys: Str) -> Text {
-  @session.send_keys(keys)
-  @screen()
-}
-
-fn Player.wait(edit self, frames: Int) {
-  for _ in 0..frames {
-    @session.advance(frame_time)
-    _ = @screen()
-  }
-}
 
 test "the water waits for Enter, ticks ten times a second, and stops for P" {
   var player = Player(0)
@@ -131,14 +97,6 @@ test "after drowning, Enter tries the same crypt again" {
   player.wait(120)
   expect player.screen().contains("Your breath gives out")
   expect player.press("\r").contains("3. The Well") and player.app.game.ending is none
-}
-
-// Paddles to the right until the attempt is over.
-fn Player.paddle_out(edit self) {
-  while @app.game.ending is none {
-    _ = @press("ddf")
-    for _ in 0..20 { @app.next_frame() }
-  }
 }
 
 test "after an escape, Enter goes on to the next crypt" {
@@ -650,29 +608,6 @@ test "the same keys at the same moments give the same game, with or without look
   expect game.places == [:bay(1), :bay(3), :bay(4), :bay(5), :bay(8), :bay(14)]
 }
 
-// Presses each key half a second after the one before. Returns the screen after the last.
-fn Player.play(edit self, keys: [Str]) -> Text {
-  for key in keys {
-    for _ in 0..10 { @app.next_frame() }
-    _ = @press(key)
-  }
-
-  @screen()
-}
-
-// Begins a crypt, and plays the keys.
-fn after_keys(number: app.StageNumber, keys: [Str]) -> Player {
-  var player = Player(number)
-  _ = player.press("\r")
-  _ = player.play(keys)
-  player
-}
-
-fn Player.is_paused_at(edit self, ticks: Int) -> Bool {
-  @wait(4)
-  @app.game.ticks == ticks and @screen().contains("Paused.  Enter resume")
-}
-
 test "after drowning, U goes back to before the slip, then to the start, and then no further" {
   var player = after_keys(0, ["", down])
   while player.app.game.ending is none { player.app.next_frame() }
@@ -883,18 +818,6 @@ test "a refused hop has a forecast, but a refused cut has none, and nor has a pa
   expect player.last_row().starts_with("Waiting won't help.")
   expect not player.press("p").contains("Waiting") and player.press("\r").contains("Waiting")
   expect player.press(up).contains("isn't roped") and player.last_row().starts_with("←→ hop")
-}
-
-// Presses W, and lets the wait finish, which has to take under two seconds. Returns the tick that
-// it ended at.
-fn Player.wait_for_the_way(edit self) -> Int {
-  _ = @press("w")
-  for _ in 0..39 {
-    if not @screen().contains("You're waiting") { return @app.game.ticks }
-    @wait(1)
-  }
-
-  panic("he's still waiting")
 }
 
 test "W makes the move at the first tick that allows it, and then play is at the ordinary pace" {
@@ -1224,12 +1147,6 @@ test "one S is enough for a barrel that rides 1 hand too high, and the forecast 
 
 const quit_question = "Quit, and lose everything?"
 const restart_question = "Start this crypt again?"
-
-// The terminal sends Esc and then the key, and main reads those as two keys.
-fn Player.press_with_alt(edit self, key: Str) -> Text {
-  @session.send_keys("\x1b{key}", uses_alt: false)
-  @screen()
-}
 
 test "with a star to lose, Alt-Q asks before quitting, and only Y means yes" {
   var player = after_keys(0, [right, up, left])
