@@ -2,7 +2,7 @@ import random
 import ./barrel { Barrel, Cargo }
 import ./crypt { Crypt, Room }
 import ./flood { Height }
-import ./view_tests/player { Player, after_keys, down, left, right, up }
+import ./view_tests/player { Player, Screen, after_keys, down, left, right, up }
 import ./walkthroughs { walkthroughs }
 
 test "the water waits for Enter, ticks ten times a second, and stops for P" {
@@ -138,7 +138,7 @@ test "any keys can be pressed, on a screen of any size" (columns: u8, rows: u8, 
   for choice in choices.first_items(40) {
     events = player.session.active_events()
     player.session.send_event(events[choice % events.size])
-    _ = player.screen()
+    _ = player.frame()
     for _ in 0..choice / 4 { player.app.next_frame() }
     expect player.app.total_score() <= 22
   }
@@ -213,7 +213,7 @@ test "the whole game can be won from the keyboard, at two keys a second" {
   }
 
   expect player.screen().contains("Barrels brought out: 22 of 22")
-  expect player.app.best == [3, 3, 3, 6, 7] and starred(player.screen()).size == 5
+  expect player.app.best == [3, 3, 3, 6, 7] and player.screen().starred().size == 5
 }
 
 test "a hurry stops when his head goes under" {
@@ -260,7 +260,7 @@ test "the menu shows a best score beside its own crypt only" {
   var player = Player(0)
   _ = player.press("\r{right}{up}{left}")
   player.paddle_out()
-  lines = player.press("q{down}").lines().map(line => line.words().list().join(" "))
+  lines = player.press("q{down}").text.lines().map(line => line.words().list().join(" "))
   expect lines.any(line => line.contains("1. The Buttery 3 of 3"))
   expect lines.any(line => line.contains("2. The Low Arch -"))
 }
@@ -348,27 +348,17 @@ test "looking through the menu and coming back resumes the attempt" {
   expect game.flood == flood and game.ticks == 30
 }
 
-// The crypts that the menu marks as having an attempt under way.
-fn marked(screen: Str) -> List<Text> { crypts_beside(screen, "under way") }
-
-fn starred(screen: Str) -> List<Text> { crypts_beside(screen, "★") }
-
-fn crypts_beside(screen: Str, mark: Str) -> List<Text> {
-  lines = screen.lines().filter(line => line.contains(mark))
-  stages.map(stage => stage.name).filter(name => lines.any(line => line.contains(name)))
-}
-
 test "the menu marks an attempt, and says that Enter on another crypt drops it" {
   var player = partway_through()
   on_it = player.press("q")
-  expect marked(on_it) == ["The Buttery"]
+  expect on_it.marked() == ["The Buttery"]
   expect on_it.contains("Enter resumes your attempt at The Buttery.")
 
   off_it = player.press(down)
-  expect marked(off_it) == ["The Buttery"]
+  expect off_it.marked() == ["The Buttery"]
   expect off_it.contains("Enter drops your attempt at The Buttery.")
 
-  expect marked(player.press("\rq")) == []
+  expect player.press("\rq").marked() == []
   expect player.press("{up}\r").contains("Enter begin") and player.app == Player(0).app
   expect player.app.best[0] is none
 }
@@ -378,17 +368,17 @@ test "an attempt that's over isn't marked or resumed, and its score is kept" {
   _ = player.press("\r{right}{up}{left}")
   player.paddle_out()
   screen = player.press("q")
-  expect marked(screen) == [] and not screen.contains("your attempt")
+  expect screen.marked() == [] and not screen.contains("your attempt")
   expect player.press("{down}{up}\r").contains("Enter begin")
   expect player.app.game == Game(stages[0].crypt) and player.press("q").contains("3 of 3")
 }
 
 test "an attempt is under way once it's begun, even before a tick, and until it's restarted" {
   var player = Player(0)
-  expect marked(player.press("{right}q")) == []
-  expect marked(player.press("\r" + each("\r", "p") + "q")) == ["The Buttery"]
+  expect player.press("{right}q").marked() == []
+  expect player.press("\r" + each("\r", "p") + "q").marked() == ["The Buttery"]
   expect player.press("{down}{up}\r").contains("Enter resume")
-  expect marked(player.press("rq")) == []
+  expect player.press("rq").marked() == []
 }
 
 test "the header and the picture behind the menu show the highlighted crypt" {
@@ -402,9 +392,8 @@ test "the header and the picture behind the menu show the highlighted crypt" {
 }
 
 // The header, and the strip of the picture that's to the left of the menu.
-fn behind_the_menu(screen: Str) -> List<List<Char>> {
-  lines = screen.lines().map(line => line.pad_end(80).char_list())
-  [lines[0]] + lines[1..21].map(line => copy line[..9])
+fn behind_the_menu(screen: Screen) -> (Text, List<List<Char>>) {
+  (screen.header, screen.picture.map(line => copy line.pad_end(80).char_list()[..9]))
 }
 
 test "the menu is whole at 80 by 24 with an attempt under way, and highlights one crypt" {
@@ -412,7 +401,7 @@ test "the menu is whole at 80 by 24 with an attempt under way, and highlights on
   var player = Player(number)
   screen = player.press("\rq" + down.repeat(steps))
   expect not screen.contains("…") and screen.contains("Q quit")
-  expect marked(screen) == [stages[number].name]
+  expect screen.marked() == [stages[number].name]
 
   verb = if steps == 0 { "resumes" } else { "drops" }
   expect screen.contains("Enter {verb} your attempt at {stages[number].name}.")
@@ -508,7 +497,7 @@ test "the gauge counts up to its last warning, and then he's standing on stone" 
   var player = stuck_at_the_sill(), lines = List<Text>()
   _ = player.press(down)
   for _ in 0..90 {
-    lines.push(player.screen().lines()[21])
+    lines.push(player.screen().gauge_row)
     player.wait(1)
   }
 
@@ -544,7 +533,7 @@ test "the breath gauge has a bubble for each 6 ticks that he has left, down to t
   _ = player.press("\r{down}")
   while player.app.game.ending is none {
     breath = player.app.game.breath
-    expect player.screen().lines()[22]
+    expect player.screen().message_row
       == if breath == 60 { "" } else { "Breath {"o".repeat((breath + 5) / 6)}" }
     player.wait(2)
   }
@@ -613,14 +602,15 @@ test "after drowning, U goes back to before the slip, then to the start, and the
   while player.app.game.ending is none { player.app.next_frame() }
   expect player.app.game.ending == :drowned and player.app.game.ticks == 109
 
-  expect player.press("u").lines()[21..23]
-    == ["Your cider barrel draws [██·····] 2 hands. Plugged.", "Took back pulling the stopper."]
+  screen = player.press("u")
+  expect screen.gauge_row == "Your cider barrel draws [██·····] 2 hands. Plugged."
+  expect screen.message_row == "Took back pulling the stopper."
   expect player.is_paused_at(10) and player.app.game.breath == 60
 
   expect player.press("u").contains("Took back the time since the start.")
   expect player.is_paused_at(0) and player.app.game == Game(stages[0].crypt)
   expect player.press("u").contains("Nothing to take back.") and player.is_paused_at(0)
-  expect marked(player.press("q")) == ["The Buttery"] and player.app.best[0] is none
+  expect player.press("q").marked() == ["The Buttery"] and player.app.best[0] is none
 }
 
 test "U takes back each kind of move and says which, and passes over those that were refused" {
@@ -637,7 +627,7 @@ test "U takes back each kind of move and says which, and passes over those that 
     ("the time since the start", 0),
   ]
   for (words, ticks) in cases {
-    expect player.press("u").lines()[22] == "Took back {words}." and player.is_paused_at(ticks)
+    expect player.press("u").message_row == "Took back {words}." and player.is_paused_at(ticks)
   }
 
   expect not player.press("\r").contains("Took back")
@@ -653,8 +643,11 @@ test "with nothing to take back, U only says so, before an attempt is begun or j
   expect player.app.game == was.game and player.app.motion == was.motion
   expect player.app.mode == was.mode and player.app.refusal() == was.refusal()
   expect player.app.has_begun == was.has_begun
-  if was.mode != :paused { expect screen.contains(before.lines()[22]) }
-  if not was.has_begun { expect screen.lines()[..23] == before.lines()[..23] }
+  if was.mode != :paused { expect screen.contains(before.message_row) }
+  if not was.has_begun {
+    expect screen.header == before.header and screen.picture == before.picture
+    expect screen.gauge_row == before.gauge_row and screen.message_row == before.message_row
+  }
 
   player.wait(61)
   expect player.screen().contains("Nothing to take back.") == (was.mode == :paused)
@@ -665,10 +658,9 @@ test "after U, the screen shows that he was short of breath" {
   while player.app.game.breath > 30 { player.app.next_frame() }
   _ = player.play([up, "", "", "", ""])
   expect player.app.game.breath == 60
-  expect player.press("u").lines()[21..23] == [
-    "Your empty barrel draws [█······] 1 hand. Plugged. Roped down.",
-    "Breath ooooo Took back cutting the rope.",
-  ]
+  screen = player.press("u")
+  expect screen.gauge_row == "Your empty barrel draws [█······] 1 hand. Plugged. Roped down."
+  expect screen.message_row == "Breath ooooo Took back cutting the rope."
 }
 
 test "after U, the picture is at once as it would have come to rest, wherever he had looked" {
@@ -707,7 +699,7 @@ test "taking back an escape keeps its score, and a better one after U counts" {
   var player = after_keys(0, [right, up])
   player.paddle_out()
   expect player.press("u").contains("Paused.") and player.app.best[0] == 2
-  expect marked(player.press("q")) == ["The Buttery"]
+  expect player.press("q").marked() == ["The Buttery"]
 
   _ = player.press("\r")
   while player.app.game.ticks > 0 { _ = player.press("u") }
@@ -739,11 +731,11 @@ test "an escape with par earns a star, which neither U nor a worse attempt takes
 
   _ = player.press("u\r")
   player.paddle_out()
-  expect player.screen().lines()[22] == "Score: 3 barrels. Par is 3."
+  expect player.screen().message_row == "Score: 3 barrels. Par is 3."
   _ = player.press("r\r{right}{up}")
   player.paddle_out()
-  expect player.screen().lines()[22] == "Score: 2 barrels. Par is 3."
-  expect starred(player.press("q{down}")) == ["The Buttery"]
+  expect player.screen().message_row == "Score: 2 barrels. Par is 3."
+  expect player.press("q{down}").starred() == ["The Buttery"]
 }
 
 test "an escape under par earns no star, and nor does one after anything was taken back" {
@@ -757,8 +749,8 @@ test "an escape under par earns no star, and nor does one after anything was tak
   var player = after_keys(0, [slip])
   _ = player.press("{right}{up}{last_hop}")
   player.paddle_out()
-  expect player.screen().lines()[22] == "Score: {score} barrels. Par is 3."
-  expect starred(player.press("q")) == [] and player.app.best[0] == score
+  expect player.screen().message_row == "Score: {score} barrels. Par is 3."
+  expect player.press("q").starred() == [] and player.app.best[0] == score
 }
 
 // At 3.5 seconds into The Buttery, he has just been refused a paddle over the sill.
@@ -767,17 +759,15 @@ fn refused_at_the_sill() -> Player { after_keys(0, [right, up, left, "d", "d", "
 // At 3 seconds, he has been refused one with the cider barrel open behind him.
 fn refused_with_a_barrel_open() -> Player { after_keys(0, [down, right, up, "d", "d", "d"]) }
 
-fn Player.last_row(edit self) -> Text { @screen().lines()[23] }
-
 test "a refused paddle has a forecast, which counts down for as long as the refusal shows" {
   var player = refused_at_the_sill()
   expect player.screen().contains("The empty barrel ahead needs the water 3 hands deeper.")
   for frame in 0..=60 {
-    expect player.last_row().starts_with("W waits {17 - frame / 20} s  ")
+    expect player.screen().help_row.starts_with("W waits {17 - frame / 20} s  ")
     player.wait(1)
   }
 
-  expect player.words().0 == "" and player.last_row().starts_with("←→ hop")
+  expect player.screen().message == "" and player.screen().help_row.starts_with("←→ hop")
 }
 
 test "the forecast says when the move has become allowed" {
@@ -785,7 +775,7 @@ test "the forecast says when the move has become allowed" {
   while player.app.game.ticks < 204 { player.app.next_frame() }
   expect player.press("d").contains("W waits 1 s")
   player.wait(2)
-  expect player.last_row().starts_with("W goes now  ") and player.app.game.keeper == 3
+  expect player.screen().help_row.starts_with("W goes now  ") and player.app.game.keeper == 3
   _ = player.press("w")
   expect player.app.game.keeper == 4 and player.app.game.ticks == 205
 }
@@ -793,7 +783,7 @@ test "the forecast says when the move has become allowed" {
 test "waiting won't help at an arch that he's already too high for" {
   var player = after_keys(1, ["d", "d", "d", "d"])
   expect player.screen().contains("Your barrel rides 1 hand too high for the arch.")
-  expect player.last_row()
+  expect player.screen().help_row
     == "Waiting won't help.  ←→ hop AD paddle ↓ pull S fill ↑ cut F hurry U back P pause"
   was = player.app
   _ = player.press("w")
@@ -809,15 +799,15 @@ test "waiting isn't safe until the barrel that's open has sunk" {
     player.wait(1)
   }
 
-  expect player.app.game.ticks == 45 and player.last_row().starts_with("W waits 26 s  ")
+  expect player.app.game.ticks == 45 and player.screen().help_row.starts_with("W waits 26 s  ")
   expect player.press("d").contains("W waits 26 s")
 }
 
 test "a refused hop has a forecast, but a refused cut has none, and nor has a pause" {
   var player = after_keys(0, [left])
-  expect player.last_row().starts_with("Waiting won't help.")
+  expect player.screen().help_row.starts_with("Waiting won't help.")
   expect not player.press("p").contains("Waiting") and player.press("\r").contains("Waiting")
-  expect player.press(up).contains("isn't roped") and player.last_row().starts_with("←→ hop")
+  expect player.press(up).contains("isn't roped") and player.screen().help_row.starts_with("←→ hop")
 }
 
 test "W makes the move at the first tick that allows it, and then play is at the ordinary pace" {
@@ -835,7 +825,7 @@ test "the water is seen to rise during a wait, and W and Enter do nothing to it"
   _ = player.press("w")
   while player.app.mode is :waiting(_) {
     was = player.app
-    headers.push_unique(player.press("w\r").lines()[0])
+    headers.push_unique(player.press("w\r").header)
     expect player.app == was
     player.wait(1)
   }
@@ -871,11 +861,11 @@ test "U during a wait takes back just the wait, and a second U takes back the mo
   _ = player.press("w")
   player.wait(each(0, 10))
   screen = player.press("u")
-  expect screen.lines()[22] == "Took back the wait." and screen.contains("18 hands to go")
+  expect screen.message_row == "Took back the wait." and screen.contains("18 hands to go")
   expect player.is_paused_at(35) and player.app.game == pressed_at
   expect player.app.game.places.first_items(2) == [:bay(3), :bay(4)]
 
-  expect player.press("u").lines()[22] == "Took back a paddle to the right."
+  expect player.press("u").message_row == "Took back a paddle to the right."
   expect player.is_paused_at(30) and player.app.game.keeper == 2
   expect player.app.game.places.first_items(2) == [:bay(2), :bay(3)]
 }
@@ -884,7 +874,7 @@ test "an attempt in which a wait was taken back earns no star" {
   var player = refused_at_the_sill()
   _ = player.press("wu\r")
   player.paddle_out()
-  expect player.screen().lines()[22] == "Score: 3 barrels. Par is 3."
+  expect player.screen().message_row == "Score: 3 barrels. Par is 3."
 }
 
 test "P stops a wait, and its move is then never made" {
@@ -946,11 +936,11 @@ test "par with U's help earns no star, and playing the crypt again does" {
   expect screen.contains("Score: 3 barrels.") and not screen.contains("star!")
 
   menu = player.press("rq")
-  expect menu.contains("3 of 3") and starred(menu) == []
+  expect menu.contains("3 of 3") and menu.starred() == []
   _ = player.press("\r\r")
   player.wait_to_the_stairs()
   expect player.play(["d"]).contains("You earn a star!")
-  expect starred(player.press("q")) == ["The Buttery"]
+  expect player.press("q").starred() == ["The Buttery"]
 }
 
 // Expects 20 rows of picture between the header and three whole rows of text.
@@ -980,7 +970,7 @@ test "every kind of screen fits 80 by 24, with a picture of the same height, and
   )
   var player = Player(0)
   _ = player.press(keys)
-  expect player.last_row().ends_with(help)
+  expect player.screen().help_row.ends_with(help)
   expect_to_fit(player.app)
 }
 
@@ -988,7 +978,7 @@ test "the closing lines fit, and name their keys" {
   (keys, next) = each((down, "try again"), ("{right}{up}{left}", "go on"))
   var player = after_keys(0, [keys])
   player.paddle_out()
-  expect player.last_row() == "Enter {next}  U take back  R restart  Q menu"
+  expect player.screen().help_row == "Enter {next}  U take back  R restart  Q menu"
   expect_to_fit(player.app)
 }
 
@@ -999,75 +989,80 @@ test "any forecast is given in full, in whole seconds rounded up" {
   }
 }
 
-fn Player.gauge_row(edit self) -> Text { @screen().lines()[21] }
-
-// Plays on until that many tenths of a second into the attempt, and returns the gauge's row.
-fn Player.gauge_row_at(edit self, ticks: Int) -> Text {
+// Plays on until that many tenths of a second into the attempt, and returns the screen.
+fn Player.screen_at(edit self, ticks: Int) -> Screen {
   while @app.game.ticks < ticks and @app.game.ending is none { @app.next_frame() }
   expect @app.game.ticks == ticks
-  @gauge_row()
+  @screen()
 }
 
 test "S lets in one hand, and the stopper goes back by itself" {
   var player = after_keys(1, [each("s", "S")])
   for ticks in [5, 12] {
-    expect player.gauge_row_at(ticks)
+    expect player.screen_at(ticks).gauge_row
       == "Your empty barrel draws [█······] 1 hand. Filling to 2 hands."
   }
 
   for ticks in [13, 100] {
-    expect player.gauge_row_at(ticks) == "Your empty barrel draws [██·····] 2 hands. Plugged."
+    expect player.screen_at(ticks).gauge_row
+      == "Your empty barrel draws [██·····] 2 hands. Plugged."
   }
 }
 
 test "a second S raises the number by one" {
   var player = after_keys(1, ["s", "s"])
-  expect player.gauge_row().ends_with("1 hand. Filling to 3 hands.")
-  expect player.gauge_row_at(13).ends_with("2 hands. Filling to 3 hands.")
-  expect player.gauge_row_at(20).ends_with("2 hands. Filling to 3 hands.")
-  expect player.gauge_row_at(21).ends_with("3 hands. Plugged.")
+  expect player.screen().gauge_row.ends_with("1 hand. Filling to 3 hands.")
+  expect player.screen_at(13).gauge_row.ends_with("2 hands. Filling to 3 hands.")
+  expect player.screen_at(20).gauge_row.ends_with("2 hands. Filling to 3 hands.")
+  expect player.screen_at(21).gauge_row.ends_with("3 hands. Plugged.")
 }
 
 test "each barrel has its own number, and plugs itself wherever he is" {
   var player = after_keys(1, ["s", right, "s", left])
-  expect player.gauge_row_at(20).ends_with("2 hands. Plugged.") and player.app.game.keeper == 0
+  expect player.screen_at(20).gauge_row.ends_with("2 hands. Plugged.")
+    and player.app.game.keeper == 0
   _ = player.play(["", right])
-  expect player.gauge_row_at(30).ends_with("2 hands. Plugged.") and player.app.game.keeper == 1
+  expect player.screen_at(30).gauge_row.ends_with("2 hands. Plugged.")
+    and player.app.game.keeper == 1
 }
 
 test "S works on a barrel that's already open" {
   var player = after_keys(0, [down, "", "s"])
-  expect player.gauge_row_at(15) == "Your cider barrel draws [███····] 3 hands. Filling to 4 hands."
-  expect player.gauge_row_at(20).ends_with("3 hands. Filling to 4 hands.")
-  expect player.gauge_row_at(21).ends_with("4 hands. Plugged.")
+  expect player.screen_at(15).gauge_row
+    == "Your cider barrel draws [███····] 3 hands. Filling to 4 hands."
+  expect player.screen_at(20).gauge_row.ends_with("3 hands. Filling to 4 hands.")
+  expect player.screen_at(21).gauge_row.ends_with("4 hands. Plugged.")
 }
 
 test "plugging a barrel that's set to fill forgets its number" {
   var player = after_keys(0, ["s", down])
-  expect player.gauge_row().ends_with("2 hands. Plugged.")
+  expect player.screen().gauge_row.ends_with("2 hands. Plugged.")
   expect player.play([down]).contains("2 hands. STOPPER OUT! Sinks at 7.")
-  expect player.gauge_row_at(49).ends_with("6 hands. STOPPER OUT! Sinks at 7.")
-  expect player.gauge_row_at(50) == "You're standing on stone."
+  expect player.screen_at(49).gauge_row.ends_with("6 hands. STOPPER OUT! Sinks at 7.")
+  expect player.screen_at(50).gauge_row == "You're standing on stone."
   expect player.app.game.places[0] == :sunk(0)
 }
 
 test "an S that would sink the barrel is refused, and it fills to the number that it had" {
   var player = after_keys(2, [right, "s", "s", ""])
   was = player.app.game
-  expect player.press("s").lines()[22] == "Another hand would sink this barrel."
-  expect player.app.game == was and player.last_row().starts_with("←→ hop")
-  expect player.gauge_row().ends_with("Filling to 6 hands.")
-  expect player.gauge_row_at(25).ends_with("5 hands. Filling to 6 hands.")
-  expect player.gauge_row_at(26) == "Your wine barrel draws [██████·] 6 hands. Plugged."
+  expect player.press("s").message_row == "Another hand would sink this barrel."
+  expect player.app.game == was and player.screen().help_row.starts_with("←→ hop")
+  expect player.screen().gauge_row.ends_with("Filling to 6 hands.")
+  expect player.screen_at(25).gauge_row.ends_with("5 hands. Filling to 6 hands.")
+  expect player.screen_at(26).gauge_row == "Your wine barrel draws [██████·] 6 hands. Plugged."
 }
 
 test "S is refused on stone, and waits for water in a dry chamber" {
   var player = after_keys(0, [right, up, "d", "d", right, "s"])
-  expect player.screen().lines()[21..23] == ["You're standing on stone.", "You're not on a barrel."]
+  screen = player.screen()
+  expect screen.gauge_row == "You're standing on stone."
+  expect screen.message_row == "You're not on a barrel."
   _ = player.play([right, "s"])
-  expect player.gauge_row_at(80) == "Your ale barrel draws [███····] 3 hands. Filling to 4 hands."
-  expect player.gauge_row_at(97).ends_with("3 hands. Filling to 4 hands.")
-  expect player.gauge_row_at(98).ends_with("4 hands. Plugged.")
+  expect player.screen_at(80).gauge_row
+    == "Your ale barrel draws [███····] 3 hands. Filling to 4 hands."
+  expect player.screen_at(97).gauge_row.ends_with("3 hands. Filling to 4 hands.")
+  expect player.screen_at(98).gauge_row.ends_with("4 hands. Plugged.")
 }
 
 test "The Low Arch's star can be earned with S, and no other key for a stopper" {
@@ -1084,8 +1079,8 @@ test "U takes back each S that wasn't refused, and the plug that forgot a number
     ("4 hands. Plugged.", "letting in a hand", 10),
   ]
   for (gauge, words, ticks) in cases {
-    expect player.press("u").lines()[22] == "Took back {words}." and player.is_paused_at(ticks)
-    expect player.gauge_row().ends_with(gauge)
+    expect player.press("u").message_row == "Took back {words}." and player.is_paused_at(ticks)
+    expect player.screen().gauge_row.ends_with(gauge)
   }
 }
 
@@ -1108,41 +1103,41 @@ test "a hurry or a wait doesn't carry a barrel past its number" {
     player.wait(20)
   }
 
-  expect player.app.game.barrels[0].water == 8 and player.gauge_row().ends_with("Plugged.")
+  expect player.app.game.barrels[0].water == 8 and player.screen().gauge_row.ends_with("Plugged.")
 }
 
 test "an S that's refused leaves an open barrel to sink, and its refusal goes with the barrel" {
   var player = after_keys(0, [down])
-  _ = player.gauge_row_at(44)
-  expect player.press("s").lines()[21..23] == [
-    "Your cider barrel draws [██████·] 6 hands. STOPPER OUT! Sinks at 7.",
-    "Another hand would sink this barrel.",
-  ]
+  _ = player.screen_at(44)
+  screen = player.press("s")
+  expect screen.gauge_row == "Your cider barrel draws [██████·] 6 hands. STOPPER OUT! Sinks at 7."
+  expect screen.message_row == "Another hand would sink this barrel."
   player.wait(1)
   expect player.screen().contains("Another hand")
-  expect player.gauge_row_at(45) == "You're standing on stone."
+  expect player.screen_at(45).gauge_row == "You're standing on stone."
   expect not player.screen().contains("Another hand")
 }
 
 test "The Low Arch's briefing tells of S, and leaves the picture its height" {
   var player = Player(1)
-  expect player.screen().lines()[21..23] == [
-    "Light barrels ride too high for this arch. Press S to let a hand of water into",
-    "yours, and it plugs itself. The water holds still while the far chamber fills.",
-  ]
+  screen = player.screen()
+  expect screen.gauge_row
+    == "Light barrels ride too high for this arch. Press S to let a hand of water into"
+  expect screen.message_row
+    == "yours, and it plugs itself. The water holds still while the far chamber fills."
   expect_to_fit(player.app)
 }
 
 test "one S is enough for a barrel that rides 1 hand too high, and the forecast sees it coming" {
   var player = after_keys(1, ["d", "d", "d", "d"])
   expect player.screen().contains("Your barrel rides 1 hand too high for the arch.")
-  expect player.press("sd").lines()[23]
+  expect player.press("sd").help_row
     == "W waits 1 s  ←→ hop AD paddle ↓ plug S fill ↑ cut F hurry U back P pause"
   expect_to_fit(player.app)
 
   _ = player.wait_for_the_way()
   expect player.app.game.keeper == 4
-  expect player.gauge_row_at(28).ends_with("2 hands. Plugged.")
+  expect player.screen_at(28).gauge_row.ends_with("2 hands. Plugged.")
 }
 
 const quit_question = "Quit, and lose everything?"
@@ -1176,7 +1171,7 @@ test "with a move to lose, R pauses and asks, and a second R keeps the attempt a
   expect player.screen().contains(restart_question)
   player.wait(200)
   expect not player.press("r").contains(restart_question) and player.is_paused_at(15)
-  expect player.press("\r").lines()[21] == "Your empty barrel draws [█······] 1 hand. Plugged."
+  expect player.press("\r").gauge_row == "Your empty barrel draws [█······] 1 hand. Plugged."
 
   _ = player.press(left)
   player.paddle_out()
@@ -1278,19 +1273,6 @@ test "without a Y, no keys end the program or drop moves that the screen didn't 
   }
 }
 
-// What came of the last key, without the breath gauge, and then the forecast or else "".
-fn Player.words(edit self) -> (Text, Text) {
-  screen = @screen()
-  [.., row, help] = screen.lines() else panic("the screen has too few rows")
-  said = if row.starts_with("Breath") { row.trim_prefix("Breath ").cut(' ').1 else "" } else { row }
-  (said, help.cut_text("←→").0.trim())
-}
-
-fn Player.words_at(edit self, ticks: Int) -> (Text, Text) {
-  _ = @gauge_row_at(ticks)
-  @words()
-}
-
 // Whether the picture has a rim around that barrel and no other, at a frame in which rims show.
 fn Player.points_out(edit self, barrel: Size?) -> Bool {
   while @app.motion.frame / 5 % 2 != 0 { @app.next_frame() }
@@ -1302,39 +1284,42 @@ fn Player.points_out(edit self, barrel: Size?) -> Bool {
     ui.canvas((edit canvas) => picture.show(edit canvas, false))
   })
 
-  @screen().lines()[1..21] == frame.text().lines()
+  @screen().picture == frame.text().lines().map(line => Text(line))
 }
 
 test "a refusal says that the way is open once it is, and points out no barrel" {
   var player = after_keys(1, ["d", "d", "d", "d", "", "", "", "s", "s", "d"])
   for ticks in 50..56 {
-    expect player.words_at(ticks)
-      == ("Your barrel rides 1 hand too high for the arch.", "W waits 1 s")
+    expect player.screen_at(ticks)
+      .says("Your barrel rides 1 hand too high for the arch.", "W waits 1 s")
     if ticks == 50 { expect player.points_out(0) and not player.points_out(none) }
   }
 
   for ticks in [56, 80] {
-    expect player.words_at(ticks) == ("The way is open.", "W goes now")
+    expect player.screen_at(ticks).says("The way is open.", "W goes now")
   }
 
-  expect player.points_out(none) and player.words_at(85) == ("", "")
+  expect player.points_out(none) and player.screen_at(85).says_nothing()
 }
 
 test "a refusal's number follows the water, down and up" {
   var at_the_sill = refused_at_the_sill(), at_the_arch = after_keys(1, ["d", "d", "d", "d"])
-  expect at_the_sill.words_at(45).0 == "The empty barrel ahead needs the water 3 hands deeper."
-  expect at_the_sill.words_at(55).0 == "The empty barrel ahead needs the water 2 hands deeper."
-  expect at_the_sill.words_at(70) == ("", "")
+  expect at_the_sill.screen_at(45).message
+    == "The empty barrel ahead needs the water 3 hands deeper."
+  expect at_the_sill.screen_at(55).message
+    == "The empty barrel ahead needs the water 2 hands deeper."
+  expect at_the_sill.screen_at(70).says_nothing()
 
-  expect at_the_arch.words_at(30).0 == "Your barrel rides 1 hand too high for the arch."
-  expect at_the_arch.words_at(40).0 == "Your barrel rides 2 hands too high for the arch."
-  expect at_the_arch.words_at(55) == ("", "")
+  expect at_the_arch.screen_at(30).message == "Your barrel rides 1 hand too high for the arch."
+  expect at_the_arch.screen_at(40).message == "Your barrel rides 2 hands too high for the arch."
+  expect at_the_arch.screen_at(55).says_nothing()
 }
 
 test "a refused cut's refusal goes as its barrel sinks" {
   var player = after_keys(0, [down, "", "", "", "", "", "", up])
-  expect player.words_at(44) == ("This barrel isn't roped.", "")
-  expect player.words_at(45) == ("", "") and player.gauge_row() == "You're standing on stone."
+  expect player.screen_at(44).says("This barrel isn't roped.")
+  expect player.screen_at(45).says_nothing()
+    and player.screen().gauge_row == "You're standing on stone."
 }
 
 fn try_out(take game: Game, action: Action) -> Refusal? {
@@ -1410,7 +1395,7 @@ fn Watcher.check(self, edit player: Player) {
   game = player.app.game
   if game.ending is not none { return }
 
-  (said, forecast) = player.words()
+  Screen { message: said, forecast, .. } = player.screen()
   var words = ""
   if @refused is some(action) and @frames_left > 0 {
     words = "The way is open."
@@ -1464,22 +1449,22 @@ test "whatever the screen says about a refused move is true, and W always answer
 
 test "a refusal that comes to name another barrel points that one out, and goes when it sinks" {
   var player = after_keys(0, ["d", down, "", "", "d"])
-  expect player.words().0 == "The empty barrel ahead is roped down." and player.points_out(1)
-  expect player.words_at(30).0 == "Your barrel needs the water 1 hand deeper."
+  expect player.screen().message == "The empty barrel ahead is roped down." and player.points_out(1)
+  expect player.screen_at(30).message == "Your barrel needs the water 1 hand deeper."
   expect player.points_out(0)
-  expect player.words_at(49).0 != "" and player.words_at(50) == ("", "")
+  expect player.screen_at(49).message != "" and player.screen_at(50).says_nothing()
 }
 
 test "a refusal still goes when the barrel that it first named sinks, though the way had opened" {
   var player = after_keys(2, ["d", down, "d", "", "d"])
-  expect player.words().0 == "Your barrel rides 1 hand too high for the arch."
-  expect player.words_at(49).0 == "The way is open." and player.words_at(50) == ("", "")
+  expect player.screen().message == "Your barrel rides 1 hand too high for the arch."
+  expect player.screen_at(49).message == "The way is open." and player.screen_at(50).says_nothing()
 }
 
 test "a refusal that names no barrel stays when his sinks" {
   var player = after_keys(0, [down, "", "", "", "", "", "", left])
-  expect player.words_at(45).0 == "There's nothing to land on, and you can't swim."
-  expect player.gauge_row() == "You're standing on stone."
+  expect player.screen_at(45).message == "There's nothing to land on, and you can't swim."
+  expect player.screen().gauge_row == "You're standing on stone."
 }
 
 test "no barrel is pointed out once the attempt is over" {
@@ -1491,41 +1476,42 @@ test "no barrel is pointed out once the attempt is over" {
 test "W still waits for a paddle whose refusal has gone, but only once" {
   var player = refused_at_the_sill()
   _ = player.press(each("", "p\r", "q\r\r", "rn\r"))
-  expect player.words_at(80) == ("", "")
+  expect player.screen_at(80).says_nothing()
   expect player.wait_for_the_way() == 205 and player.app.game.places[1] == :bay(5)
   expect player.screen().contains("11 hands to go")
-  expect player.press("w").lines()[22] == "Nothing to wait for."
+  expect player.press("w").message_row == "Nothing to wait for."
   expect player.press("u").contains("18 hands to go") and player.is_paused_at(80)
-  expect player.words().0 == "Took back a paddle to the right."
+  expect player.screen().message == "Took back a paddle to the right."
 }
 
 test "a late W makes the move at once if it's allowed by then" {
   var player = refused_at_the_sill()
-  expect player.words_at(210) == ("", "")
+  expect player.screen_at(210).says_nothing()
   _ = player.press("w")
   expect player.app.game.keeper == 4 and player.app.game.ticks == 210
 }
 
 test "a late W that can't wait shows the refusal and the forecast for three seconds" {
   var player = after_keys(1, ["d", "d", "d", "d"])
-  expect player.words_at(60) == ("", "")
+  expect player.screen_at(60).says_nothing()
   game = player.app.game
   _ = player.press("w")
-  expect player.words()
-    == ("Your barrel rides 2 hands too high for the arch.", "Waiting won't help.")
+  expect player.screen()
+    .says("Your barrel rides 2 hands too high for the arch.", "Waiting won't help.")
   expect player.app.game == game and player.app.mode == :playing
-  expect player.words_at(90).1 == "Waiting won't help." and player.words_at(91) == ("", "")
+  expect player.screen_at(90).forecast == "Waiting won't help."
+    and player.screen_at(91).says_nothing()
 }
 
 test "with no move to wait for, W says so for three seconds, at the ordinary pace" {
   to_the_sill = "{right}{up}{left}dddd"
   var player = after_keys(0, [each("", "{to_the_sill}a", "{to_the_sill}u\r", "{to_the_sill}wp\r")])
   game = player.app.game
-  expect player.press("w").lines()[22] == "Nothing to wait for." and player.app.game == game
+  expect player.press("w").message_row == "Nothing to wait for." and player.app.game == game
   player.wait(60)
-  expect player.words() == ("Nothing to wait for.", "") and player.app.game.ticks == game.ticks + 30
+  expect player.screen().says("Nothing to wait for.") and player.app.game.ticks == game.ticks + 30
   player.wait(1)
-  expect player.words() == ("", "")
+  expect player.screen().says_nothing()
 }
 
 test "with no move to wait for, W leaves a hurry and another refusal as they were" {
@@ -1535,6 +1521,6 @@ test "with no move to wait for, W leaves a hurry and another refusal as they wer
     ("sssss", "Another hand would sink this barrel."),
   )
   var player = after_keys(0, [keys])
-  expect player.press("w").lines()[22] == "Nothing to wait for. {words}"
-  expect "Breath oooooooooo {player.words().0}".char_count() <= 80
+  expect player.press("w").message_row == "Nothing to wait for. {words}"
+  expect "Breath oooooooooo {player.screen().message}".char_count() <= 80
 }

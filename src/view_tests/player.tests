@@ -2,12 +2,68 @@
 import extra/term_ui as ui
 import extra/tui
 import ../app { App, StageNumber, frame_time }
+import ../crypts { stages }
 import ../view { show }
 
 pub const left = "\x1b[D"
 pub const right = "\x1b[C"
 pub const up = "\x1b[A"
 pub const down = "\x1b[B"
+
+// What the player sees. There's a header, the picture, and three rows of text, which are named for
+// what they hold in play. `message` is the middle one without the breath gauge, and `forecast` is
+// whatever comes before the keys in the last.
+pub data Screen {
+  text: Text,
+  header: Text,
+  picture: List<Text>,
+  gauge_row: Text,
+  message_row: Text,
+  help_row: Text,
+  message: Text,
+  forecast: Text,
+}
+
+fn Screen.new(frame: tui.Frame) -> Screen {
+  text = frame.text()
+  var rows = text.lines().map(line => Text(line))
+  rows.grow_to(frame.rows, "")
+  [header, .., gauge_row, message_row, help_row] = rows else panic("the screen has too few rows")
+  message: Text = if message_row.strip_prefix("Breath ") is some(rest) {
+    rest.cut(' ').1 else ""
+  } else {
+    message_row
+  }
+
+  Screen {
+    text,
+    header,
+    picture: rows[1..rows.size - 3],
+    gauge_row,
+    message_row,
+    help_row,
+    message,
+    forecast: help_row.cut_text("←→").0.trim(),
+  }
+}
+
+pub fn Screen.contains(self, words: Str) -> Bool { @text.contains(words) }
+
+pub fn Screen.says(self, message: Str, forecast: Str = "") -> Bool {
+  @message == message and @forecast == forecast
+}
+
+pub fn Screen.says_nothing(self) -> Bool { @says("") }
+
+// The crypts that the menu marks as having an attempt under way.
+pub fn Screen.marked(self) -> List<Text> { @crypts_beside("under way") }
+
+pub fn Screen.starred(self) -> List<Text> { @crypts_beside("★") }
+
+fn Screen.crypts_beside(self, mark: Str) -> List<Text> {
+  lines = @text.lines().filter(line => line.contains(mark))
+  stages.map(stage => stage.name).filter(name => lines.any(line => line.contains(name)))
+}
 
 pub data Player { app: App, session: ui.Session }
 
@@ -23,22 +79,22 @@ pub fn Player.frame(edit self) -> tui.Frame {
   @session.render((edit provider) => with ui.View = edit provider { show(edit shown, false) })
 }
 
-pub fn Player.screen(edit self) -> Text { @frame().text() }
+pub fn Player.screen(edit self) -> Screen { Screen(@frame()) }
 
 // Returns the screen after the keys.
-pub fn Player.press(edit self, keys: Str) -> Text {
+pub fn Player.press(edit self, keys: Str) -> Screen {
   @session.send_keys(keys)
   @screen()
 }
 
 // The terminal sends Esc and then the key, and main reads those as two keys.
-pub fn Player.press_with_alt(edit self, key: Str) -> Text {
+pub fn Player.press_with_alt(edit self, key: Str) -> Screen {
   @session.send_keys("\x1b{key}", uses_alt: false)
   @screen()
 }
 
 // Presses each key half a second after the one before. Returns the screen after the last.
-pub fn Player.play(edit self, keys: [Str]) -> Text {
+pub fn Player.play(edit self, keys: [Str]) -> Screen {
   for key in keys {
     for _ in 0..10 { @app.next_frame() }
     _ = @press(key)
@@ -50,7 +106,7 @@ pub fn Player.play(edit self, keys: [Str]) -> Text {
 pub fn Player.wait(edit self, frames: Int) {
   for _ in 0..frames {
     @session.advance(frame_time)
-    _ = @screen()
+    _ = @frame()
   }
 }
 
