@@ -2,7 +2,9 @@ import random
 import ./barrel { Barrel, Cargo }
 import ./crypt { Crypt, Room }
 import ./flood { Height }
-import ./view_tests/player { Player, Screen, after_keys, down, left, right, up }
+import ./view_tests/player {
+  Player, Screen, after_keys, down, left, refused_at_the_arch, refused_at_the_sill, right, up,
+}
 import ./walkthroughs { walkthroughs }
 
 test "the water waits for Enter, ticks ten times a second, and stops for P" {
@@ -139,7 +141,7 @@ test "any keys can be pressed, on a screen of any size" (columns: u8, rows: u8, 
     events = player.session.active_events()
     player.session.send_event(events[choice % events.size])
     _ = player.frame()
-    for _ in 0..choice / 4 { player.app.next_frame() }
+    player.run_for(choice / 4)
     expect player.app.total_score() <= 22
   }
 }
@@ -150,7 +152,7 @@ fn with_one_barrel_out() -> Player {
   _ = player.press("\r{right}{up}")
   while player.app.game.barrels_out() == 0 {
     _ = player.press("df")
-    for _ in 0..20 { player.app.next_frame() }
+    player.run_for(20)
   }
 
   player
@@ -160,7 +162,7 @@ test "a lost attempt scores nothing, on the screen or in the menu, whatever is d
   (keys, ending) = each((down, "Your breath gives out"), ("f", "they bar the door"))
   var player = with_one_barrel_out()
   _ = player.press("p\r{keys}")
-  while player.app.game.ending is none { player.app.next_frame() }
+  player.run_to_the_end()
   screen = player.screen()
   expect screen.contains(ending) and screen.contains("Barrels out: 1 (par 3)")
   expect screen.contains("Score: 0 barrels. Par is 3.")
@@ -421,7 +423,7 @@ fn after_moves(number: app.StageNumber, moves: Moves) -> Player {
   _ = player.press("\r")
   for (choice, frames) in moves {
     _ = player.press(keys[choice % keys.size])
-    for _ in 0..frames % 4 { player.app.next_frame() }
+    player.run_for(frames % 4)
   }
 
   player
@@ -452,18 +454,8 @@ test "after any look through the menu, his own crypt is as he left it, and any o
   }
 }
 
-// Shoves The Buttery's empty barrel up to the sill, and tries for more with the water at 8 hands.
-fn stuck_at_the_sill() -> Player {
-  var player = Player(0)
-  _ = player.press("\r{right}{up}{left}ddd")
-  player.wait(60)
-  expect player.app.game.berth(0).level == 8
-  _ = player.press("d")
-  player
-}
-
 test "a barrel ahead is said to need as much more water as it does" {
-  var player = stuck_at_the_sill()
+  var player = refused_at_the_sill()
   expect player.screen().contains("The empty barrel ahead needs the water 3 hands deeper.")
 }
 
@@ -494,7 +486,7 @@ test "a refusal is worded with its own number, whatever that is and whoever's ba
 }
 
 test "the gauge counts up to its last warning, and then he's standing on stone" {
-  var player = stuck_at_the_sill(), lines = List<Text>()
+  var player = refused_at_the_sill(), lines = List<Text>()
   _ = player.press(down)
   for _ in 0..90 {
     lines.push(player.screen().gauge_row)
@@ -556,7 +548,7 @@ test "the header counts every hand down to the red mark" {
 }
 
 test "a capital A paddles to the left" {
-  var player = stuck_at_the_sill()
+  var player = refused_at_the_sill()
   expect player.app.game.keeper == 3
   _ = player.press(each("a", "A"))
   expect player.app.game.keeper == 2 and player.app.game.places[0] == :bay(2)
@@ -569,12 +561,12 @@ test "every letter does the same with Caps Lock on, on every screen" {
     each(("", 0), ("f", 0), ("p", 0), ("q", 0), ("q{down}", 0), ("qq", 0), ("r", 0), ("f", 900))
   var start = Player(0)
   _ = start.press("\r{right}{up}{left}d{keys}")
-  for _ in 0..frames { start.app.next_frame() }
+  start.run_for(frames)
   expect (start.app.game.ending is not none) == (frames > 0)
 
   for letter in "abcdefghijklmnopqrstuvwxyz".chars {
-    var small = Player { app: start.app, session: ui.Session((80, 24)) }
-    var capital = Player { app: start.app, session: ui.Session((80, 24)) }
+    var small = Player.facing(start.app)
+    var capital = Player.facing(start.app)
     expect capital.press("{letter.upper_ascii()}") == small.press("{letter}")
     expect capital.app == small.app and capital.session.has_quit() == small.session.has_quit()
   }
@@ -587,7 +579,7 @@ test "the same keys at the same moments give the same game, with or without look
   _ = player.press("\r")
   for key in [left, up, "d", "d", down, down, "f", "d", "f", "d", right, "a", "f", "d"] {
     _ = player.press(detour + key)
-    for _ in 0..21 { player.app.next_frame() }
+    player.run_for(21)
   }
 
   game = player.app.game
@@ -599,7 +591,7 @@ test "the same keys at the same moments give the same game, with or without look
 
 test "after drowning, U goes back to before the slip, then to the start, and then no further" {
   var player = after_keys(0, ["", down])
-  while player.app.game.ending is none { player.app.next_frame() }
+  player.run_to_the_end()
   expect player.app.game.ending == :drowned and player.app.game.ticks == 109
 
   screen = player.press("u")
@@ -753,9 +745,6 @@ test "an escape under par earns no star, and nor does one after anything was tak
   expect player.press("q").starred() == [] and player.app.best[0] == score
 }
 
-// At 3.5 seconds into The Buttery, he has just been refused a paddle over the sill.
-fn refused_at_the_sill() -> Player { after_keys(0, [right, up, left, "d", "d", "d", "d"]) }
-
 // At 3 seconds, he has been refused one with the cider barrel open behind him.
 fn refused_with_a_barrel_open() -> Player { after_keys(0, [down, right, up, "d", "d", "d"]) }
 
@@ -772,7 +761,7 @@ test "a refused paddle has a forecast, which counts down for as long as the refu
 
 test "the forecast says when the move has become allowed" {
   var player = refused_at_the_sill()
-  while player.app.game.ticks < 204 { player.app.next_frame() }
+  player.run_to(204)
   expect player.press("d").contains("W waits 1 s")
   player.wait(2)
   expect player.screen().help_row.starts_with("W goes now  ") and player.app.game.keeper == 3
@@ -781,7 +770,7 @@ test "the forecast says when the move has become allowed" {
 }
 
 test "waiting won't help at an arch that he's already too high for" {
-  var player = after_keys(1, ["d", "d", "d", "d"])
+  var player = refused_at_the_arch()
   expect player.screen().contains("Your barrel rides 1 hand too high for the arch.")
   expect player.screen().help_row
     == "Waiting won't help.  ←→ hop AD paddle ↓ pull S fill ↑ cut F hurry U back P pause"
@@ -886,7 +875,7 @@ test "P stops a wait, and its move is then never made" {
   expect 35 < ticks < 205 and player.is_paused_at(ticks)
 
   _ = player.press("\r")
-  for _ in 0..400 { player.app.next_frame() }
+  player.run_for(400)
   expect player.app.game.ticks == ticks + 200 and player.app.game.keeper == 3
 }
 
@@ -895,7 +884,7 @@ test "any other key but U stops a wait, and does just what it would if he had wa
   var player = refused_at_the_sill(), by_hand = refused_at_the_sill()
   _ = player.press("w")
   player.wait(10)
-  while by_hand.app.game.ticks < player.app.game.ticks { by_hand.app.next_frame() }
+  by_hand.run_to(player.app.game.ticks)
   _ = player.press(key)
   _ = by_hand.press(key)
   expect player.app.mode == by_hand.app.mode and player.app.refusal() == by_hand.app.refusal()
@@ -946,11 +935,8 @@ test "par with U's help earns no star, and playing the crypt again does" {
 // Expects 20 rows of picture between the header and three whole rows of text.
 fn expect_to_fit(app: App) {
   has_colors = each(false, true)
-  var shown = copy app, session = ui.Session((80, 24))
-  frame =
-    session.render((edit provider) => with ui.View = edit provider { show(edit shown, has_colors) })
-
-  text = frame.text()
+  var player = Player { ..Player.facing(app), has_colors }
+  text = player.screen().text
   lines = text.lines()
   expect lines.size == 24 and not text.replace("hurries by…", "").contains("…")
   if has_colors { expect lines.count(line => line == "▀".repeat(80)) == 20 }
@@ -987,13 +973,6 @@ test "any forecast is given in full, in whole seconds rounded up" {
     text = forecast_text(:safe(ticks))
     expect text == "W waits {(ticks + 9) / 10} s" and text.size <= "Waiting won't help.".size
   }
-}
-
-// Plays on until that many tenths of a second into the attempt, and returns the screen.
-fn Player.screen_at(edit self, ticks: Int) -> Screen {
-  while @app.game.ticks < ticks and @app.game.ending is none { @app.next_frame() }
-  expect @app.game.ticks == ticks
-  @screen()
 }
 
 test "S lets in one hand, and the stopper goes back by itself" {
@@ -1088,7 +1067,7 @@ test "S does nothing before an attempt, in a pause, in the menu or after the end
   (keys, frames) = each(("", 0), ("\rp", 0), ("\rq", 0), ("\rf", 900))
   var player = Player(0)
   _ = player.press(keys)
-  for _ in 0..frames { player.app.next_frame() }
+  player.run_for(frames)
   (screen, was) = (player.screen(), player.app)
   expect player.press("s") == screen and player.app == was
 }
@@ -1108,7 +1087,7 @@ test "a hurry or a wait doesn't carry a barrel past its number" {
 
 test "an S that's refused leaves an open barrel to sink, and its refusal goes with the barrel" {
   var player = after_keys(0, [down])
-  _ = player.screen_at(44)
+  player.run_to(44)
   screen = player.press("s")
   expect screen.gauge_row == "Your cider barrel draws [██████·] 6 hands. STOPPER OUT! Sinks at 7."
   expect screen.message_row == "Another hand would sink this barrel."
@@ -1129,7 +1108,7 @@ test "The Low Arch's briefing tells of S, and leaves the picture its height" {
 }
 
 test "one S is enough for a barrel that rides 1 hand too high, and the forecast sees it coming" {
-  var player = after_keys(1, ["d", "d", "d", "d"])
+  var player = refused_at_the_arch()
   expect player.screen().contains("Your barrel rides 1 hand too high for the arch.")
   expect player.press("sd").help_row
     == "W waits 1 s  ←→ hop AD paddle ↓ plug S fill ↑ cut F hurry U back P pause"
@@ -1159,7 +1138,7 @@ test "with a star to lose, Alt-Q asks before quitting, and only Y means yes" {
 }
 
 test "with nothing to lose, Q in the menu quits at once" {
-  var player = Player { app: App(), session: ui.Session((80, 24)) }
+  var player = Player.facing(App())
   _ = player.press(each("", down, "\rq", "\r\rrq"))
   expect not player.session.has_quit()
   _ = player.press("q")
@@ -1186,7 +1165,7 @@ test "R and Y start the crypt again, and so does R alone with no move made or af
   expect player.press("r").contains("Enter begin") and player.app == Player(0).app
 
   _ = player.press("\r{down}")
-  while player.app.game.ending is none { player.app.next_frame() }
+  player.run_to_the_end()
   expect player.app.game.ending == :drowned
   expect player.press("r").contains("Enter begin") and player.app == Player(0).app
 }
@@ -1303,7 +1282,7 @@ test "a refusal says that the way is open once it is, and points out no barrel" 
 }
 
 test "a refusal's number follows the water, down and up" {
-  var at_the_sill = refused_at_the_sill(), at_the_arch = after_keys(1, ["d", "d", "d", "d"])
+  var at_the_sill = refused_at_the_sill(), at_the_arch = refused_at_the_arch()
   expect at_the_sill.screen_at(45).message
     == "The empty barrel ahead needs the water 3 hands deeper."
   expect at_the_sill.screen_at(55).message
@@ -1492,7 +1471,7 @@ test "a late W makes the move at once if it's allowed by then" {
 }
 
 test "a late W that can't wait shows the refusal and the forecast for three seconds" {
-  var player = after_keys(1, ["d", "d", "d", "d"])
+  var player = refused_at_the_arch()
   expect player.screen_at(60).says_nothing()
   game = player.app.game
   _ = player.press("w")

@@ -65,18 +65,22 @@ fn Screen.crypts_beside(self, mark: Str) -> List<Text> {
   stages.map(stage => stage.name).filter(name => lines.any(line => line.contains(name)))
 }
 
-pub data Player { app: App, session: ui.Session }
+pub data Player { app: App, session: ui.Session, has_colors: Bool = false }
+
+// Sits down to a game at whatever point it has got to, on a screen of 80 by 24.
+pub fn Player.facing(take app: App) -> Player { Player { app, session: ui.Session((80, 24)) } }
 
 // Chooses a crypt from the menu.
 pub fn Player.new(number: StageNumber) -> Player {
-  var player = Player { app: App(), session: ui.Session((80, 24)) }
+  var player = Player.facing(App())
   _ = player.press(down.repeat(number) + "\r")
   player
 }
 
 pub fn Player.frame(edit self) -> tui.Frame {
+  has_colors = @has_colors
   edit shown = @app
-  @session.render((edit provider) => with ui.View = edit provider { show(edit shown, false) })
+  @session.render((edit provider) => with ui.View = edit provider { show(edit shown, has_colors) })
 }
 
 pub fn Player.screen(edit self) -> Screen { Screen(@frame()) }
@@ -93,16 +97,7 @@ pub fn Player.press_with_alt(edit self, key: Str) -> Screen {
   @screen()
 }
 
-// Presses each key half a second after the one before. Returns the screen after the last.
-pub fn Player.play(edit self, keys: [Str]) -> Screen {
-  for key in keys {
-    for _ in 0..10 { @app.next_frame() }
-    _ = @press(key)
-  }
-
-  @screen()
-}
-
+// Lets time pass on the terminal's own clock, and draws every frame.
 pub fn Player.wait(edit self, frames: Int) {
   for _ in 0..frames {
     @session.advance(frame_time)
@@ -110,11 +105,41 @@ pub fn Player.wait(edit self, frames: Int) {
   }
 }
 
+// This and the next two run the game on without drawing it, which is much quicker.
+pub fn Player.run_for(edit self, frames: Int) {
+  for _ in 0..frames { @app.next_frame() }
+}
+
+// `ticks` is in tenths of a second since the attempt was begun.
+pub fn Player.run_to(edit self, ticks: Int) {
+  while @app.game.ticks < ticks and @app.game.ending is none { @app.next_frame() }
+  expect @app.game.ticks == ticks
+}
+
+pub fn Player.run_to_the_end(edit self) {
+  while @app.game.ending is none { @app.next_frame() }
+}
+
+pub fn Player.screen_at(edit self, ticks: Int) -> Screen {
+  @run_to(ticks)
+  @screen()
+}
+
+// Presses each key half a second after the one before. Returns the screen after the last.
+pub fn Player.play(edit self, keys: [Str]) -> Screen {
+  for key in keys {
+    @run_for(10)
+    _ = @press(key)
+  }
+
+  @screen()
+}
+
 // Paddles to the right until the attempt is over.
 pub fn Player.paddle_out(edit self) {
   while @app.game.ending is none {
     _ = @press("ddf")
-    for _ in 0..20 { @app.next_frame() }
+    @run_for(20)
   }
 }
 
@@ -142,3 +167,13 @@ pub fn after_keys(number: StageNumber, keys: [Str]) -> Player {
   _ = player.play(keys)
   player
 }
+
+// At 3.5 seconds into The Buttery, he has just been refused a paddle over the sill.
+pub fn refused_at_the_sill() -> Player {
+  player = after_keys(0, [right, up, left, "d", "d", "d", "d"])
+  expect player.app.game.berth(0).level == 8
+  player
+}
+
+// At 2 seconds into The Low Arch, he has just been refused a paddle under it.
+pub fn refused_at_the_arch() -> Player { after_keys(1, ["d", "d", "d", "d"]) }
