@@ -1,45 +1,29 @@
 import random
 import ./barrel { Stopper }
 import ./game { Action, Game }
-import ./walkthroughs { walkthroughs }
+import ./walkthroughs { Walker, follow, walkthroughs }
 
 // The player looks at the screen twice a second.
 const ticks_per_key = 5
 
-fn Game.pause(edit self) {
-  for _ in 0..ticks_per_key { @tick() }
-}
+// Plays by the rules alone.
+type BareGame { game: Game }
 
-// Presses a key until it works.
-fn Game.insist(edit self, action: Action) {
-  while @ending is none {
-    @pause()
-    @act(action) catch _ { continue }
-    return
+BareGame is Walker {
+  fn attempt(self) -> read Game { @game }
+  fn step(edit self) { @game.tick() }
+
+  fn try_next(edit self, action: Action) -> Bool {
+    for _ in 0..ticks_per_key { @game.tick() }
+    @game.act(action) catch _ { return false }
+    true
   }
 }
 
-fn Game.fill_to(edit self, draft: Int) {
-  number = @barrel_in(@keeper) else return
-  @insist(:stopper)
-  while @ending is none and @barrels[number].draft(is_ridden: false) < draft { @tick() }
-  @insist(:stopper)
-}
-
-fn play(crypt: Crypt, keys: Str) -> Game {
-  var game = Game(crypt)
-  for key in keys.chars {
-    match key {
-      '<' => game.insist(:hop(:left))
-      '>' => game.insist(:hop(:right))
-      'a' => game.insist(:paddle(:left))
-      'd' => game.insist(:paddle(:right))
-      '^' => game.insist(:cut_rope)
-      else => game.fill_to(key.to_digit(10) else panic("that's not a key"))
-    }
-  }
-
-  game
+fn play(crypt: Crypt, walkthrough: Str) -> Game {
+  var bare = BareGame { game: Game(crypt) }
+  follow(edit bare, walkthrough)
+  bare.game
 }
 
 test "every crypt can be escaped with its par, at two keys a second" {

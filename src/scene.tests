@@ -5,7 +5,7 @@ import ./crypt { Crypt, Doorway, Room }
 import ./crypts { stages }
 import ./flood
 import ./game { Action, hop_height }
-import ./walkthroughs { walkthroughs }
+import ./walkthroughs { Walker, follow, walkthroughs }
 
 fn plain_lines(game: Game, focus: Int, columns: Int, rows: Int) -> List<Text> {
   var frame = Frame((columns, rows))
@@ -262,46 +262,34 @@ test "he stays crouched, and out of the stone, until he's clear of The Well's ar
   expect app.motion.keeper == Spot { x: 8 * 7, y: app.game.top(8) }
 }
 
-// Shows the next frame.
-fn App.watch(edit self) {
-  @next_frame()
-  @check()
-}
+// Plays with every frame checked.
+type Watched { app: App }
 
-// Presses a key twice a second, until it works.
-fn App.insist(edit self, action: Action) {
-  while @game.ending is none {
-    for _ in 0..10 { @watch() }
-    @act(action)
-    @check()
-    if @refusal() is none { return }
+Watched is Walker {
+  fn attempt(self) -> read Game { @app.game }
+
+  fn step(edit self) {
+    @app.next_frame()
+    @app.check()
   }
-}
 
-fn App.fill_to(edit self, draft: Int) {
-  number = @game.barrel_in(@game.keeper) else panic("he isn't on a barrel")
-  @insist(:stopper)
-  while @game.ending is none and @game.barrels[number].draft(is_ridden: false) < draft { @watch() }
-  @insist(:stopper)
+  fn try_next(edit self, action: Action) -> Bool {
+    for _ in 0..10 { @step() }
+    @app.act(action)
+    @app.check()
+    @app.refusal() is none
+  }
 }
 
 test "every frame of a walkthrough shows all of the stone, and all of the keeper" {
   set_time_limit(120s)
   number = each(0..stages.size)
-  var app = App(number)
-  app.toggle_pause()
-  for key in walkthroughs[number].chars {
-    match key {
-      '<' => app.insist(:hop(:left))
-      '>' => app.insist(:hop(:right))
-      'a' => app.insist(:paddle(:left))
-      'd' => app.insist(:paddle(:right))
-      '^' => app.insist(:cut_rope)
-      else => app.fill_to(key.to_digit(10) else panic("that's not a key"))
-    }
-  }
+  var watched = Watched { app: App(number) }
+  watched.app.toggle_pause()
+  follow(edit watched, walkthroughs[number])
+  for _ in 0..30 { watched.step() }
 
-  for _ in 0..30 { app.watch() }
+  edit app = watched.app
   expect app.game.score() == stages[number].par and app.motion.keeper == door(app.game)
 
   // So does the picture after each U, all the way back to the start, wherever he had looked.

@@ -3,9 +3,10 @@ import ./barrel { Barrel, Cargo }
 import ./crypt { Crypt, Room }
 import ./flood { Height }
 import ./view_tests/player {
-  Player, Screen, after_keys, down, left, refused_at_the_arch, refused_at_the_sill, right, up,
+  Player, Screen, after_keys, down, key_for, left, refused_at_the_arch, refused_at_the_sill, right,
+  up,
 }
-import ./walkthroughs { walkthroughs }
+import ./walkthroughs { follow, walkthroughs }
 
 test "the water waits for Enter, ticks ten times a second, and stops for P" {
   var player = Player(0)
@@ -172,42 +173,11 @@ test "a lost attempt scores nothing, on the screen or in the menu, whatever is d
   expect player.press("q").contains("Barrels brought out: 0 of 22")
 }
 
-// Presses a key twice a second, until it works.
-fn Player.insist(edit self, key: Str) {
-  while @app.game.ending is none {
-    for _ in 0..500 / frame_time.ms() { @app.next_frame() }
-    _ = @press(key)
-    if @app.refusal() is none { return }
-  }
-}
-
-fn Player.fill_to(edit self, draft: Int) {
-  number = @app.game.barrel_in(@app.game.keeper) else panic("he isn't on a barrel")
-  @insist(down)
-  while @app.game.ending is none and @app.game.barrels[number].draft(is_ridden: false) < draft {
-    @app.next_frame()
-  }
-
-  @insist(down)
-}
-
-fn Player.follow(edit self, walkthrough: Str) {
-  for key in walkthrough.chars {
-    match key {
-      '<' => @insist(left)
-      '>' => @insist(right)
-      '^' => @insist(up)
-      'a' | 'd' => @insist("{key}")
-      else => @fill_to(key.to_digit(10) else panic("that's not a key"))
-    }
-  }
-}
-
 test "the whole game can be won from the keyboard, at two keys a second" {
   var player = Player(0)
   for number, walkthrough in walkthroughs {
     _ = player.press("\r")
-    player.follow(walkthrough)
+    follow(edit player, walkthrough)
 
     par = stages[number].par
     expect player.screen().contains("Score: {par} barrels. Par is {par}.")
@@ -277,8 +247,7 @@ test "an open barrel that's roped says so in full, at 80 columns" {
 test "a refusal is given in full while he's short of breath, at 80 columns" {
   var player = Player(2)
   _ = player.press("\r")
-  player.fill_to(5)
-  for key in ["d", "d", "d", right, right, up, right, right, up, left] { player.insist(key) }
+  follow(edit player, "5ddd>>^>>^<")
   while player.app.game.breath == full_breath { player.app.next_frame() }
   screen = player.press("{up}d")
   expect screen.contains("Breath oooooooooo The empty barrel ahead") and screen.contains("stairs.")
@@ -462,8 +431,7 @@ test "a barrel ahead is said to need as much more water as it does" {
 test "a barrel that's far too low for the stairs is said to be that far" {
   var player = Player(2)
   _ = player.press("\r")
-  player.fill_to(5)
-  for key in ["d", "d", "d", right, right, up, right, up, right, up] { player.insist(key) }
+  follow(edit player, "5ddd>>^>^>^")
   screen = player.press("d")
   expect screen.contains("Red mark: 9 hands to go")
   expect screen.contains("Your barrel floats 7 hands too low for the stairs.")
@@ -1323,7 +1291,7 @@ type Watcher {
   idle_frames: Int = 0,
 }
 
-fn Watcher.act(edit self, edit player: Player, key: Str, action: Action) {
+fn Watcher.act(edit self, edit player: Player, action: Action) {
   game = player.app.game
   self = if try_out(game, action) is none {
     Watcher {}
@@ -1331,7 +1299,7 @@ fn Watcher.act(edit self, edit player: Player, key: Str, action: Action) {
     Watcher { refused: action, frames_left: 61, first_barrel: spoken_of(game, action) }
   }
 
-  _ = player.press(key)
+  _ = player.press(key_for(action))
 }
 
 // W always answers: with the move, with why it can't be waited for, or that there's none.
@@ -1389,21 +1357,21 @@ fn Watcher.check(self, edit player: Player) {
 
 test "whatever the screen says about a refused move is true, and W always answers" (seed: u32) {
   set_time_limit(120s)
-  keys: List<(Str, Action)> = [
-    ("d", :paddle(:right)),
-    (down, :stopper),
-    (right, :hop(:right)),
-    (up, :cut_rope),
-    ("s", :fill),
-    (left, :hop(:left)),
-    ("a", :paddle(:left)),
+  actions = [
+    Action.paddle(:right),
+    :stopper,
+    :hop(:right),
+    :cut_rope,
+    :fill,
+    :hop(:left),
+    :paddle(:left),
   ]
   var rng = random.new(seed), watcher = Watcher {}
   number = rng.below(stages.size)
   var player = Player(number)
   player.session.resize((80, 4))  // It's quicker with no picture.
   _ = player.press("\r")
-  player.follow(walkthroughs[number].first_bytes(rng.below(walkthroughs[number].size)))
+  follow(edit player, walkthroughs[number].first_bytes(rng.below(walkthroughs[number].size)))
 
   for _ in 0..28 {
     if player.app.game.ending is not none { return }
@@ -1412,10 +1380,7 @@ test "whatever the screen says about a refused move is true, and W always answer
       1 => _ = player.press("p\r")
       2 => watcher.take_back(edit player)
       3..=5 => watcher.wait(edit player)
-      else => {
-        (key, action) = keys[min(rng.below(7), rng.below(7))]
-        watcher.act(edit player, key, action)
-      }
+      else => watcher.act(edit player, actions[min(rng.below(7), rng.below(7))])
     }
 
     watcher.check(edit player)

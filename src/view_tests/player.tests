@@ -3,12 +3,24 @@ import extra/term_ui as ui
 import extra/tui
 import ../app { App, StageNumber, frame_time }
 import ../crypts { stages }
+import ../game { Action, Game }
 import ../view { show }
+import ../walkthroughs { Walker }
 
 pub const left = "\x1b[D"
 pub const right = "\x1b[C"
 pub const up = "\x1b[A"
 pub const down = "\x1b[B"
+
+pub table key_for(action: Action) -> Str {
+  :hop(:left)     => left
+  :hop(:right)    => right
+  :paddle(:left)  => "a"
+  :paddle(:right) => "d"
+  :stopper        => down
+  :fill           => "s"
+  :cut_rope       => up
+}
 
 // What the player sees. There's a header, the picture, and three rows of text, which are named for
 // what they hold in play. `message` is the middle one without the breath gauge, and `forecast` is
@@ -133,6 +145,17 @@ pub fn Player.play(edit self, keys: [Str]) -> Screen {
   }
 
   @screen()
+}
+
+pub Player is Walker {
+  fn attempt(self) -> read Game { @app.game }
+  fn step(edit self) { @run_for(1) }
+
+  fn try_next(edit self, action: Action) -> Bool {
+    @run_for(500 / frame_time.ms())
+    _ = @press(key_for(action))
+    @app.refusal() is none
+  }
 }
 
 // Paddles to the right until the attempt is over.
