@@ -1,22 +1,14 @@
 import ./barrel { Barrel }
-import ./crypt { Crypt, Doorway, Room }
+import ./crypt { Crypt, Doorway, Room, pool }
 import ./flood { Height }
 
-// One room, 15 hands deep, with the keeper in its first bay. A hand takes 10 ticks to rise.
-fn pool(take bays: List<Barrel?>, landing: Height, mark: Height = 30) -> Game {
-  spring = bays.size
-  Game(Crypt {
-    rooms: [Room { floor: 0, level: 15, bays }],
-    doorways: [],
-    spring,
-    mark,
-    landing,
-    start: 0,
-  })
+// A pool whose water takes 10 ticks to rise by a hand.
+fn rising(crypt: Crypt, landing: Height, mark: Height = 30) -> Game {
+  Game(Crypt { ..crypt, spring: crypt.bays().size, mark, landing })
 }
 
 test "it counts the ticks to the first that allows the move, down to none" {
-  var game = pool([Barrel(:empty)], landing: 25)
+  var game = rising(pool([Barrel(:empty)]), landing: 25)
   for ticks in reverse 0..=20 {
     expect forecast_for(game, :hop(:right)) == :safe(ticks)
     game.tick()
@@ -25,7 +17,7 @@ test "it counts the ticks to the first that allows the move, down to none" {
 
 test "waiting won't help if the way opens only in the tick that loses the attempt" {
   (mark, forecast) = each((17, Forecast.hopeless), (18, Forecast.safe(20)))
-  expect forecast_for(pool([Barrel(:empty)], landing: 25, mark), :hop(:right)) == forecast
+  expect forecast_for(rising(pool([Barrel(:empty)]), landing: 25, mark), :hop(:right)) == forecast
 }
 
 test "it takes in every barrel of the line, and not just the one that the refusal names" {
@@ -48,7 +40,7 @@ test "it takes in every barrel of the line, and not just the one that the refusa
 
 test "it isn't safe if a barrel would sink, even in the tick that opens the way" {
   // The roped barrel is in his way until it sinks, in the 48th tick.
-  var game = pool([Barrel(:empty), Barrel(:empty, rope: 20)], landing: 30)
+  var game = rising(pool([Barrel(:empty), Barrel(:empty, rope: 20)]), landing: 30)
   for action in [Action.hop(:right), :stopper, :hop(:left)] { game.act(action) }
   for _ in 0..48 {
     expect forecast_for(game, :paddle(:right)) == :unsafe

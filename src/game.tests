@@ -1,18 +1,12 @@
 import sim
 import tasks
 import ./barrel { Cargo }
-import ./crypt { Doorway, Room }
+import ./crypt { Doorway, Room, pool }
 
 fn loose(cargo: Cargo) -> Barrel? { Barrel(cargo) }
 fn roped(cargo: Cargo, length: Height) -> Barrel? { Barrel(cargo, rope: length) }
 
-// One room of still water, 15 hands deep, with the keeper in its first bay.
-fn pool(take bays: List<Barrel?>) -> Crypt {
-  rooms: List<Room> = [Room { floor: 0, level: 15, bays }]
-  Crypt { rooms, doorways: [], spring: 0, mark: 25, landing: 28, start: 0 }
-}
-
-// Two such rooms, with a doorway between them.
+// Two pools, with a doorway between them.
 fn two_pools(take left: List<Barrel?>, doorway: Doorway, take right: List<Barrel?>) -> Crypt {
   Crypt { ..pool([none]), rooms: pool(left).rooms + pool(right).rooms, doorways: [doorway] }
 }
