@@ -2,6 +2,8 @@ import random
 import ./barrel { Barrel, Cargo }
 import ./crypt { Crypt, Room }
 import ./flood { Height }
+import ./forecast { forecast_for }
+import ./game { Game, Refusal, Snag }
 import ./view_tests/player {
   Player, Screen, after_keys, down, key_for, left, refused_at_the_arch, refused_at_the_sill, right,
   up,
@@ -1307,7 +1309,7 @@ fn Watcher.wait(edit self, edit player: Player) {
   var game = copy player.app.game, mode = player.app.mode
   match @refused {
     some(action) if action is :hop(_) | :paddle(_) => {
-      if forecast.forecast_for(game, action) is :safe(ticks) {
+      if forecast_for(game, action) is :safe(ticks) {
         for _ in 0..ticks { game.tick() }
         game.act(action)
         (self, mode) = (Watcher {}, :playing)
