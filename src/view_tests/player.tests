@@ -200,3 +200,37 @@ pub fn refused_at_the_sill() -> Player {
 
 // At 2 seconds into The Low Arch, he has just been refused a paddle under it.
 pub fn refused_at_the_arch() -> Player { after_keys(1, ["d", "d", "d", "d"]) }
+
+// Three seconds into The Buttery, on the empty barrel with its rope cut.
+pub fn partway_through() -> Player {
+  var player = Player(0)
+  _ = player.press("\r{right}{up}")
+  player.wait(60)
+  player
+}
+
+// Each is a key, and then a number of frames to wait.
+pub type Moves = List<(u8, u8)> where it.size <= 8
+
+// Begins a crypt, and makes the moves. They're over too soon for the attempt to be lost.
+pub fn after_moves(number: StageNumber, moves: Moves) -> Player {
+  keys = [left, right, up, down, "s", "a", "d", "f", "p"]
+  var player = Player(number)
+  _ = player.press("\r")
+  for (choice, frames) in moves {
+    _ = player.press(keys[choice % keys.size])
+    player.run_for(frames % 4)
+  }
+
+  player
+}
+
+// Expects 20 rows of picture between the header and three whole rows of text.
+pub fn expect_to_fit(app: App) {
+  has_colors = each(false, true)
+  var player = Player { ..Player.facing(app), has_colors }
+  text = player.screen().text
+  lines = text.lines()
+  expect lines.size == 24 and not text.replace("hurries by…", "").contains("…")
+  if has_colors { expect lines.count(line => line == "▀".repeat(80)) == 20 }
+}
