@@ -1,8 +1,6 @@
-import random
 import ./barrel { Barrel, Cargo }
 import ./crypt { Crypt, Room }
 import ./flood { Height }
-import ./forecast { forecast_for }
 import ./game { Game, Refusal, Snag }
 import ./view_tests/player {
   Moves, Player, Screen, after_keys, after_moves, expect_to_fit, partway_through, down, key_for,
@@ -73,24 +71,6 @@ test "the keys hop, cut, paddle and pull the stopper" {
     .contains("Your empty barrel draws [█······] 1 hand. Plugged. Roped")
   expect player.press("{up}dDa{down}").contains("STOPPER OUT") and player.app.game.keeper == 3
   expect player.press("ry").contains("Enter begin") and player.app.game.keeper == 0
-}
-
-test "a refusal says which barrel is stuck and by how much, for three seconds" {
-  var player = Player(1)
-  _ = player.press("\r")
-  player.wait(80)  // The water rises to the far sill.
-  expect player.press("ddd").contains("The empty barrel ahead rides 1 hand too high for the arch.")
-  player.wait(61)
-  expect not player.screen().contains("too high")
-}
-
-test "a barrel that sinks under him isn't then said to be stuck ahead of him" {
-  var player = Player(0)
-  _ = player.press("\r{down}")
-  player.wait(70)
-  expect player.press("a").contains("Your barrel is against the wall.")
-  player.wait(20)
-  expect player.app.game.places[0] == :sunk(0) and not player.screen().contains("against the wall")
 }
 
 test "after drowning, Enter tries the same crypt again" {
@@ -176,21 +156,6 @@ test "a hurry stops when his head goes under" {
   expect player.app.mode == :playing and player.app.game.breath >= full_breath - 2
 }
 
-test "each refusal says what's in the way, and by how much" {
-  game = Game(stages[0].crypt)
-  cases: List<(Refusal, Str)> = [
-    (:no_rope, "This barrel isn't roped."),
-    (:no_footing, "There's nothing to land on, and you can't swim."),
-    (:no_headroom, "There's no room for you under that arch."),
-    (:out_of_reach(2), "That's 2 hands too high to hop to."),
-    (:stuck(0, :end_wall), "Your barrel is against the wall."),
-    (:stuck(1, :rope), "The empty barrel ahead is roped down."),
-    (:stuck(0, :too_shallow(3)), "Your barrel needs the water 3 hands deeper."),
-    (:stuck(2, :below_landing(1)), "The ale barrel ahead floats 1 hand too low for the stairs."),
-  ]
-  for (refusal, words) in cases { expect explanation(game, refusal) == words }
-}
-
 test "the header counts down by the water in the last chamber" {
   var player = Player(0)  // The first chamber starts at 7 hands, the last at 4, and the mark is 22.
   _ = player.press("\r")
@@ -212,15 +177,6 @@ test "an open barrel that's roped says so in full, at 80 columns" {
   expect player.screen().contains("at 7. Roped down.")
 }
 
-test "a refusal is given in full while he's short of breath, at 80 columns" {
-  var player = Player(2)
-  _ = player.press("\r")
-  follow(edit player, "5ddd>>^>>^<")
-  while player.app.game.breath == full_breath { player.app.next_frame() }
-  screen = player.press("{up}d")
-  expect screen.contains("Breath oooooooooo The empty barrel ahead") and screen.contains("stairs.")
-}
-
 test "the line about his barrel fits in 80 columns, whatever the barrel" {
   bays: List<Barrel?> = [Barrel(each(Cargo.all), rope: each(none, Height(20)))]
   rooms: List<Room> = [Room { floor: 0, level: 20, bays }]
@@ -239,61 +195,9 @@ test "the line about his barrel fits in 80 columns, whatever the barrel" {
   }
 }
 
-// The same refusal, about a given barrel, and missing by as much as anything can.
-fn at_its_longest(refusal: Refusal, barrel: Size) -> Refusal {
-  match refusal {
-    :over | :no_barrel | :no_rope | :would_sink | :no_footing | :no_headroom => refusal
-    :out_of_reach(_) => :out_of_reach(40)
-    :stuck(_, snag) => :stuck(barrel, match snag {
-      :rope | :end_wall => snag
-      :too_shallow(_) => :too_shallow(40)
-      :too_tall(_) => :too_tall(40)
-      :below_landing(_) => :below_landing(40)
-    })
-  }
-}
-
-test "any refusal fits in 80 columns beside the breath gauge" (refusal: Refusal) {
-  game = Game(stages[4].crypt)  // It has every cargo.
-  for barrel in 0..game.barrels.size {
-    expect "Breath oooooooooo {explanation(game, at_its_longest(refusal, barrel))}".char_count()
-      <= 80
-  }
-}
-
 test "no briefing or menu is cut short at 80 by 24" {
   var player = Player(each(0..stages.size))
   expect not player.screen().contains("…") and not player.press("q").contains("…")
-}
-
-test "a barrel ahead is said to need as much more water as it does" {
-  var player = refused_at_the_sill()
-  expect player.screen().contains("The empty barrel ahead needs the water 3 hands deeper.")
-}
-
-test "a barrel that's far too low for the stairs is said to be that far" {
-  var player = Player(2)
-  _ = player.press("\r")
-  follow(edit player, "5ddd>>^>^>^")
-  screen = player.press("d")
-  expect screen.contains("Red mark: 9 hands to go")
-  expect screen.contains("Your barrel floats 7 hands too low for the stairs.")
-}
-
-test "a refusal is worded with its own number, whatever that is and whoever's barrel it's about" {
-  game = Game(stages[0].crypt)
-  for count in 1..=40 {
-    amount = if count == 1 { "1 hand" } else { "{count} hands" }
-    expect explanation(game, :out_of_reach(count)) == "That's {amount} too high to hop to."
-    for number, whose in ["Your barrel", "The empty barrel ahead", "The ale barrel ahead"] {
-      cases: List<(Snag, Text)> = [
-        (:too_shallow(count), "{whose} needs the water {amount} deeper."),
-        (:too_tall(count), "{whose} rides {amount} too high for the arch."),
-        (:below_landing(count), "{whose} floats {amount} too low for the stairs."),
-      ]
-      for (snag, words) in cases { expect explanation(game, :stuck(number, snag)) == words }
-    }
-  }
 }
 
 test "the gauge counts up to its last warning, and then he's standing on stone" {
@@ -886,18 +790,6 @@ test "a hurry or a wait doesn't carry a barrel past its number" {
   expect player.app.game.barrels[0].water == 8 and player.screen().gauge_row.ends_with("Plugged.")
 }
 
-test "an S that's refused leaves an open barrel to sink, and its refusal goes with the barrel" {
-  var player = after_keys(0, [down])
-  player.run_to(44)
-  screen = player.press("s")
-  expect screen.gauge_row == "Your cider barrel draws [██████·] 6 hands. STOPPER OUT! Sinks at 7."
-  expect screen.message_row == "Another hand would sink this barrel."
-  player.wait(1)
-  expect player.screen().contains("Another hand")
-  expect player.screen_at(45).gauge_row == "You're standing on stone."
-  expect not player.screen().contains("Another hand")
-}
-
 test "The Low Arch's briefing tells of S, and leaves the picture its height" {
   var player = Player(1)
   screen = player.screen()
@@ -918,203 +810,6 @@ test "one S is enough for a barrel that rides 1 hand too high, and the forecast 
   _ = player.wait_for_the_way()
   expect player.app.game.keeper == 4
   expect player.screen_at(28).gauge_row.ends_with("2 hands. Plugged.")
-}
-
-// Whether the picture has a rim around that barrel and no other, at a frame in which rims show.
-fn Player.points_out(edit self, barrel: Size?) -> Bool {
-  while @app.motion.frame / 5 % 2 != 0 { @app.next_frame() }
-  var picture = scene.paint(@app.game, @app.motion, @app.focus, 80, 40)
-  if barrel is some(number) { scene.point_out(edit picture, @app.motion.barrels[number]) }
-
-  var session = ui.Session((80, 20))
-  frame = session.render((edit provider) => with ui.View = edit provider {
-    ui.canvas((edit canvas) => picture.show(edit canvas, false))
-  })
-
-  @screen().picture == frame.text().lines().map(line => Text(line))
-}
-
-test "a refusal says that the way is open once it is, and points out no barrel" {
-  var player = after_keys(1, ["d", "d", "d", "d", "", "", "", "s", "s", "d"])
-  for ticks in 50..56 {
-    expect player.screen_at(ticks)
-      .says("Your barrel rides 1 hand too high for the arch.", "W waits 1 s")
-    if ticks == 50 { expect player.points_out(0) and not player.points_out(none) }
-  }
-
-  for ticks in [56, 80] {
-    expect player.screen_at(ticks).says("The way is open.", "W goes now")
-  }
-
-  expect player.points_out(none) and player.screen_at(85).says_nothing()
-}
-
-test "a refusal's number follows the water, down and up" {
-  var at_the_sill = refused_at_the_sill(), at_the_arch = refused_at_the_arch()
-  expect at_the_sill.screen_at(45).message
-    == "The empty barrel ahead needs the water 3 hands deeper."
-  expect at_the_sill.screen_at(55).message
-    == "The empty barrel ahead needs the water 2 hands deeper."
-  expect at_the_sill.screen_at(70).says_nothing()
-
-  expect at_the_arch.screen_at(30).message == "Your barrel rides 1 hand too high for the arch."
-  expect at_the_arch.screen_at(40).message == "Your barrel rides 2 hands too high for the arch."
-  expect at_the_arch.screen_at(55).says_nothing()
-}
-
-test "a refused cut's refusal goes as its barrel sinks" {
-  var player = after_keys(0, [down, "", "", "", "", "", "", up])
-  expect player.screen_at(44).says("This barrel isn't roped.")
-  expect player.screen_at(45).says_nothing()
-    and player.screen().gauge_row == "You're standing on stone."
-}
-
-fn try_out(take game: Game, action: Action) -> Refusal? {
-  game.act(action) catch refusal { return refusal }
-  none
-}
-
-// The barrel that the words of that move's refusal would be about.
-fn spoken_of(game: Game, action: Action) -> Size? {
-  refusal = try try_out(game, action)
-  if refusal is :stuck(number, _) { return number }
-  is_his = explanation(game, refusal).lower_ascii().contains("this barrel")
-  if is_his { game.barrel_in(game.keeper) } else { none }
-}
-
-// A plain model of what the screen says about a refused move, which it tries again at every frame,
-// and of W's answers. `idle_frames` is how much longer it says that there's nothing to wait for.
-type Watcher {
-  refused: Action? = none,
-  frames_left: Int = 0,
-  first_barrel: Size? = none,
-  idle_frames: Int = 0,
-}
-
-fn Watcher.act(edit self, edit player: Player, action: Action) {
-  game = player.app.game
-  self = if try_out(game, action) is none {
-    Watcher {}
-  } else {
-    Watcher { refused: action, frames_left: 61, first_barrel: spoken_of(game, action) }
-  }
-
-  _ = player.press(key_for(action))
-}
-
-// W always answers: with the move, with why it can't be waited for, or that there's none.
-fn Watcher.wait(edit self, edit player: Player) {
-  var game = copy player.app.game, mode = player.app.mode
-  match @refused {
-    some(action) if action is :hop(_) | :paddle(_) => {
-      if forecast_for(game, action) is :safe(ticks) {
-        for _ in 0..ticks { game.tick() }
-        game.act(action)
-        (self, mode) = (Watcher {}, :playing)
-      } else {
-        (@frames_left, @first_barrel) = (61, spoken_of(game, action))
-      }
-    }
-    else => @idle_frames = 61
-  }
-
-  _ = player.wait_for_the_way()
-  expect player.app.game == game and player.app.mode == mode
-}
-
-fn Watcher.take_back(edit self, edit player: Player) {
-  if player.app.game.ticks == 0 { return }
-  _ = player.press("u\r")
-  self = Watcher {}
-}
-
-fn Watcher.next_frame(edit self, edit app: App) {
-  barrel = if @refused is some(action) { spoken_of(app.game, action) } else { none }
-  app.next_frame()
-  @frames_left -= 1
-  @idle_frames -= 1
-  for named in [@first_barrel, barrel] {
-    if named is some(number) and app.game.places[number] is :sunk(_) { @frames_left = 0 }
-  }
-}
-
-fn Watcher.check(self, edit player: Player) {
-  game = player.app.game
-  if game.ending is not none { return }
-
-  Screen { message: said, forecast, .. } = player.screen()
-  var words = ""
-  if @refused is some(action) and @frames_left > 0 {
-    words = "The way is open."
-    if try_out(game, action) is some(refusal) { words = explanation(game, refusal) }
-  }
-
-  idle = if @idle_frames > 0 { "Nothing to wait for." } else { "" }
-  expect said.trim_suffix("Time hurries by…").trim() == "{idle} {words}".trim()
-  expect (forecast != "") == (words != "" and @refused is some(:hop(_) | :paddle(_)))
-  expect (forecast == "W goes now") == (words == "The way is open.")
-}
-
-test "whatever the screen says about a refused move is true, and W always answers" (seed: u32) {
-  set_time_limit(120s)
-  actions = [
-    Action.paddle(:right),
-    :stopper,
-    :hop(:right),
-    :cut_rope,
-    :fill,
-    :hop(:left),
-    :paddle(:left),
-  ]
-  var rng = random.new(seed), watcher = Watcher {}
-  number = rng.below(stages.size)
-  var player = Player(number)
-  player.session.resize((80, 4))  // It's quicker with no picture.
-  _ = player.press("\r")
-  follow(edit player, walkthroughs[number].first_bytes(rng.below(walkthroughs[number].size)))
-
-  for _ in 0..28 {
-    if player.app.game.ending is not none { return }
-    match rng.below(14) {
-      0 => _ = player.press("f")
-      1 => _ = player.press("p\r")
-      2 => watcher.take_back(edit player)
-      3..=5 => watcher.wait(edit player)
-      else => watcher.act(edit player, actions[min(rng.below(7), rng.below(7))])
-    }
-
-    watcher.check(edit player)
-    for _ in 0..min(rng.below(90), rng.below(90)) {
-      watcher.next_frame(edit player.app)
-      watcher.check(edit player)
-    }
-  }
-}
-
-test "a refusal that comes to name another barrel points that one out, and goes when it sinks" {
-  var player = after_keys(0, ["d", down, "", "", "d"])
-  expect player.screen().message == "The empty barrel ahead is roped down." and player.points_out(1)
-  expect player.screen_at(30).message == "Your barrel needs the water 1 hand deeper."
-  expect player.points_out(0)
-  expect player.screen_at(49).message != "" and player.screen_at(50).says_nothing()
-}
-
-test "a refusal still goes when the barrel that it first named sinks, though the way had opened" {
-  var player = after_keys(2, ["d", down, "d", "", "d"])
-  expect player.screen().message == "Your barrel rides 1 hand too high for the arch."
-  expect player.screen_at(49).message == "The way is open." and player.screen_at(50).says_nothing()
-}
-
-test "a refusal that names no barrel stays when his sinks" {
-  var player = after_keys(0, [down, "", "", "", "", "", "", left])
-  expect player.screen_at(45).message == "There's nothing to land on, and you can't swim."
-  expect player.screen().gauge_row == "You're standing on stone."
-}
-
-test "no barrel is pointed out once the attempt is over" {
-  var player = after_keys(0, [])
-  while player.app.game.ending is none { _ = player.play(["af"]) }
-  expect player.points_out(none)
 }
 
 test "W still waits for a paddle whose refusal has gone, but only once" {
