@@ -21,7 +21,7 @@ const longest_wait = 1.7s
 // A key that comes this soon after an Esc was pressed with Alt.
 const alt_gap = 20ms
 
-const action_keys: List<(Key, Action)> = [
+pub const action_keys: List<(Key, Action)> = [
   (:left, :hop(:left)),
   (:right, :hop(:right)),
   (:char('a'), :paddle(:left)),

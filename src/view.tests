@@ -6,7 +6,6 @@ import ./view_tests/player {
   Moves, Player, Screen, after_keys, after_moves, expect_to_fit, partway_through, down, key_for,
   left, refused_at_the_arch, refused_at_the_sill, right, up,
 }
-import ./walkthroughs { follow, walkthroughs }
 
 test "the water waits for Enter, ticks ten times a second, and stops for P" {
   var player = Player(0)
@@ -73,25 +72,6 @@ test "the keys hop, cut, paddle and pull the stopper" {
   expect player.press("ry").contains("Enter begin") and player.app.game.keeper == 0
 }
 
-test "after drowning, Enter tries the same crypt again" {
-  var player = Player(2)
-  _ = player.press("\r{down}")
-  player.wait(100)
-  expect player.screen().contains("Breath ooo")
-  expect player.press("d").contains("o You're not on a barrel.")
-  player.wait(120)
-  expect player.screen().contains("Your breath gives out")
-  expect player.press("\r").contains("3. The Well") and player.app.game.ending is none
-}
-
-test "after an escape, Enter goes on to the next crypt" {
-  var player = Player(0)
-  _ = player.press("\r{right}{up}{left}")
-  player.paddle_out()
-  expect player.screen().contains("Score: 3 barrels.")
-  expect player.press("\r").contains("2. The Low Arch")
-}
-
 test "any keys can be pressed, on a screen of any size" (columns: u8, rows: u8, choices: List<u8>) {
   var player = Player(columns % stages.size)
   player.session.resize((columns % 100, rows % 30))
@@ -102,47 +82,6 @@ test "any keys can be pressed, on a screen of any size" (columns: u8, rows: u8, 
     player.run_for(choice / 4)
     expect player.app.total_score() <= 22
   }
-}
-
-// Shoves a barrel up the stairs of the first crypt, and stays behind on another.
-fn with_one_barrel_out() -> Player {
-  var player = Player(0)
-  _ = player.press("\r{right}{up}")
-  while player.app.game.barrels_out() == 0 {
-    _ = player.press("df")
-    player.run_for(20)
-  }
-
-  player
-}
-
-test "a lost attempt scores nothing, on the screen or in the menu, whatever is done afterward" {
-  (keys, ending) = each((down, "Your breath gives out"), ("f", "they bar the door"))
-  var player = with_one_barrel_out()
-  _ = player.press("p\r{keys}")
-  player.run_to_the_end()
-  screen = player.screen()
-  expect screen.contains(ending) and screen.contains("Barrels out: 1 (par 3)")
-  expect screen.contains("Score: 0 barrels. Par is 3.")
-
-  for (_, action) in action_keys { player.app.act(action) }
-  expect player.app.best.all(best => best is none)
-  expect player.press("q").contains("Barrels brought out: 0 of 22")
-}
-
-test "the whole game can be won from the keyboard, at two keys a second" {
-  var player = Player(0)
-  for number, walkthrough in walkthroughs {
-    _ = player.press("\r")
-    follow(edit player, walkthrough)
-
-    par = stages[number].par
-    expect player.screen().contains("Score: {par} barrels. Par is {par}.")
-    _ = player.press("\r")
-  }
-
-  expect player.screen().contains("Barrels brought out: 22 of 22")
-  expect player.app.best == [3, 3, 3, 6, 7] and player.screen().starred().size == 5
 }
 
 test "a hurry stops when his head goes under" {
@@ -304,96 +243,6 @@ test "the same keys at the same moments give the same game, with or without look
   expect game.places == [:bay(1), :bay(3), :bay(4), :bay(5), :bay(8), :bay(14)]
 }
 
-test "taking back an escape keeps its score, and a better one after U counts" {
-  var player = after_keys(0, [right, up])
-  player.paddle_out()
-  expect player.press("u").contains("Paused.") and player.app.best[0] == 2
-  expect player.press("q").marked() == ["The Buttery"]
-
-  _ = player.press("\r")
-  while player.app.game.ticks > 0 { _ = player.press("u") }
-  _ = player.press("\r{right}{up}{left}")
-  player.paddle_out()
-  expect player.app.best[0] == 3
-}
-
-test "an escape with par earns a star, which neither U nor a worse attempt takes away" {
-  var player = Player(0)
-  _ = player.press(each("", "u", "\ru", "\rdur", "\rduq{down}\rq{up}\r"))
-  if player.app.mode == :paused { _ = player.press("\r") }
-  _ = player.press("{right}{up}{left}")
-  player.paddle_out()
-  expect player.screen().contains("Score: 3 barrels. Par is 3. You earn a star!")
-
-  _ = player.press("u\r")
-  player.paddle_out()
-  expect player.screen().message_row == "Score: 3 barrels. Par is 3."
-  _ = player.press("r\r{right}{up}")
-  player.paddle_out()
-  expect player.screen().message_row == "Score: 2 barrels. Par is 3."
-  expect player.press("q{down}").starred() == ["The Buttery"]
-}
-
-test "an escape under par earns no star, and nor does one after anything was taken back" {
-  (slip, last_hop, score) = each(
-    ("", "", 2),
-    ("u\r", left, 3),
-    ("du\r", left, 3),
-    ("duu\r", left, 3),
-    ("duq{down}{up}\r\r", left, 3),
-  )
-  var player = after_keys(0, [slip])
-  _ = player.press("{right}{up}{last_hop}")
-  player.paddle_out()
-  expect player.screen().message_row == "Score: {score} barrels. Par is 3."
-  expect player.press("q").starred() == [] and player.app.best[0] == score
-}
-
-test "an attempt in which a wait was taken back earns no star" {
-  var player = refused_at_the_sill()
-  _ = player.press("wu\r")
-  player.paddle_out()
-  expect player.screen().message_row == "Score: 3 barrels. Par is 3."
-}
-
-// Plays The Buttery with three waits, until he's on the last barrel with the other two out.
-fn Player.wait_to_the_stairs(edit self) {
-  _ = @play([right, up, left, "d", "d", "d", "d"])
-  expect @wait_for_the_way() == 205
-  _ = @play(["d"])
-  expect @wait_for_the_way() == 325
-  _ = @play(["d", "d"])
-  expect @wait_for_the_way() == 485
-  _ = @play(["d"])
-}
-
-test "an escape with W earns a star, which stays when it's taken back for a worse one" {
-  var player = after_keys(0, [])
-  player.wait_to_the_stairs()
-  expect player.play(["d"]).contains("Score: 3 barrels. Par is 3. You earn a star!")
-
-  screen = player.press("u")
-  expect screen.contains("Paused.") and screen.contains("Barrels out: 2")
-  expect player.app.game.barrel_in(player.app.game.keeper) == 0
-  expect player.play(["\r", right]).contains("Score: 2 barrels.")
-  expect player.press("q").contains("3 of 3 ★")
-}
-
-test "par with U's help earns no star, and playing the crypt again does" {
-  var player = after_keys(0, [])
-  player.wait_to_the_stairs()
-  expect player.play([right]).contains("Score: 2 barrels.")
-  screen = player.play(["u", "\r", "d"])
-  expect screen.contains("Score: 3 barrels.") and not screen.contains("star!")
-
-  menu = player.press("rq")
-  expect menu.contains("3 of 3") and menu.starred() == []
-  _ = player.press("\r\r")
-  player.wait_to_the_stairs()
-  expect player.play(["d"]).contains("You earn a star!")
-  expect player.press("q").starred() == ["The Buttery"]
-}
-
 test "every kind of screen fits 80 by 24, with a picture of the same height, and names its keys" {
   (keys, help) = each(
     ("", "Enter begin (or P)  ←→ look around  U take back  R restart  Q menu"),
@@ -487,12 +336,6 @@ test "S is refused on stone, and waits for water in a dry chamber" {
     == "Your ale barrel draws [███····] 3 hands. Filling to 4 hands."
   expect player.screen_at(97).gauge_row.ends_with("3 hands. Filling to 4 hands.")
   expect player.screen_at(98).gauge_row.ends_with("4 hands. Plugged.")
-}
-
-test "The Low Arch's star can be earned with S, and no other key for a stopper" {
-  var player = after_keys(1, ["d", right, "s", left, "s", "s", "", ""])
-  while player.app.game.ending is none { _ = player.play(["d"]) }
-  expect player.screen().contains("Score: 3 barrels. Par is 3. You earn a star!")
 }
 
 test "S does nothing before an attempt, in a pause, in the menu or after the end" {
