@@ -58,6 +58,17 @@ test "an S that would sink the barrel is refused, and it fills to the number tha
   expect player.screen_at(26).gauge_row == "Your wine barrel draws [██████·] 6 hands. Plugged."
 }
 
+test "five presses of S fill an empty barrel to 6 hands, and a sixth is refused" {
+  var player = after_keys(1, ["s", "s", "s", "s", "s"])
+  expect player.screen_at(25).gauge_row
+    == "Your empty barrel draws [███····] 3 hands. Filling to 6 hands."
+  expect player.play(["s"]).message_row == "Another hand would sink this barrel."
+  expect player.app.game.ticks == 30
+  expect player.screen_at(44).gauge_row
+    == "Your empty barrel draws [█████··] 5 hands. Filling to 6 hands."
+  expect player.screen_at(45).gauge_row == "Your empty barrel draws [██████·] 6 hands. Plugged."
+}
+
 test "S is refused on stone, and waits for water in a dry chamber" {
   var player = after_keys(0, [right, up, "d", "d", right, "s"])
   screen = player.screen()

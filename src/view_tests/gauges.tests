@@ -1,10 +1,11 @@
 // The gauges of his barrel and his breath, and the header's count to the red mark.
+import extra/tui { Style }
 import ../barrel { Barrel, Cargo }
 import ../crypt { Crypt, Room }
 import ../flood { Height }
 import ../game { Game }
 import ../words { underfoot }
-import ./player { Player, down, refused_at_the_sill, right }
+import ./player { Player, after_keys, down, refused_at_the_sill, right }
 
 test "the gauge shows the water that his barrel has taken on" {
   var player = Player(1)
@@ -105,4 +106,14 @@ test "the header counts every hand down to the red mark" {
   }
 
   expect last_count == 0
+}
+
+test "the red mark's count is in the ordinary style down to 3 hands, and then in bold red" {
+  var player = after_keys(0, ["f"])
+  for count in reverse 0..=18 {
+    while player.app.game.flood.chambers[1].level() < 22 - count { player.run_for(1) }
+    words = "Red mark: {count.with_noun("hand", "hands")} to go"
+    style = player.frame().runs()[0].first_where(run => run.text.contains(words))?.style
+    expect style == if count >= 3 { Style {} } else { Style { color: :red, bold: true } }
+  }
 }

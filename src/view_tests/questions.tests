@@ -98,6 +98,20 @@ test "R stops a hurry or a wait to ask, as P would" {
   expect player.press("n") == pauser.press("p") and player.app == pauser.app
 }
 
+test "after R and a no during a wait, its move isn't made, and U takes back the move before it" {
+  var player = refused_at_the_sill()
+  _ = player.press("w")
+  player.wait(10)
+  expect player.press("r").contains(restart_question)
+  _ = player.press("n")
+  ticks = player.app.game.ticks
+  expect 35 < ticks < 205 and player.is_paused_at(ticks) and player.app.game.keeper == 3
+
+  screen = player.press("u")
+  expect screen.message_row == "Took back a paddle to the right."
+  expect screen.header.contains("18 hands to go") and player.is_paused_at(30)
+}
+
 test "each question fits 80 by 24, and says that Y means yes" {
   (keys, question) = each(("qq", quit_question), ("r", restart_question))
   var player = partway_through()

@@ -1,6 +1,6 @@
 // What the screen says about a refused move, which barrel it points out, and when that goes.
 // watcher.tests checks the words against a plain model too.
-import extra/term_ui as ui
+import extra/tui { Frame }
 import ../crypts { stages }
 import ../game { Game, Refusal, Snag, full_breath }
 import ../scene
@@ -8,18 +8,22 @@ import ../walkthroughs { follow }
 import ../words { explanation }
 import ./player { Player, after_keys, down, left, refused_at_the_arch, refused_at_the_sill, up }
 
-// Whether the picture has a rim around that barrel and no other, at a frame in which rims show.
-fn Player.points_out(edit self, barrel: Size?) -> Bool {
-  while @app.motion.frame / 5 % 2 != 0 { @app.next_frame() }
+// Whether the picture has a rim around that barrel and no other, in this very frame. It's compared
+// in color, since in plain characters a rim looks just like the edge of its barrel.
+fn Player.shows_a_rim_on(edit self, barrel: Size?) -> Bool {
   var picture = scene.paint(@app.game, @app.motion, @app.focus, 80, 40)
   if barrel is some(number) { scene.point_out(edit picture, @app.motion.barrels[number]) }
+  var expected = Frame((80, 20))
+  picture.show(edit expected, has_colors: true)
 
-  var session = ui.Session((80, 20))
-  frame = session.render((edit provider) => with ui.View = edit provider {
-    ui.canvas((edit canvas) => picture.show(edit canvas, false))
-  })
+  @has_colors = true
+  @frame().runs()[1..21] == expected.runs()
+}
 
-  @screen().picture == frame.text().lines().map(line => Text(line))
+// The same, at the next frame in which rims show.
+fn Player.points_out(edit self, barrel: Size?) -> Bool {
+  while @app.motion.frame / 5 % 2 != 0 { @app.next_frame() }
+  @shows_a_rim_on(barrel)
 }
 
 // The same refusal, about a given barrel, and missing by as much as anything can.
@@ -124,6 +128,21 @@ test "a refusal that comes to name another barrel points that one out, and goes 
   expect player.screen_at(30).message == "Your barrel needs the water 1 hand deeper."
   expect player.points_out(0)
   expect player.screen_at(49).message != "" and player.screen_at(50).says_nothing()
+}
+
+test "the rim blinks, a quarter of a second on and a quarter off, for as long as its refusal shows" {
+  var player = after_keys(0, ["a"])
+  for quarter in 0..12 {
+    is_drawn = quarter % 2 == 0
+    for _ in 0..5 {
+      expect player.screen().message_row == "Your barrel is against the wall."
+      expect player.shows_a_rim_on(0) == is_drawn and player.shows_a_rim_on(none) != is_drawn
+      player.wait(1)
+    }
+  }
+
+  player.wait(1)
+  expect player.screen().says_nothing() and player.shows_a_rim_on(none)
 }
 
 test "no barrel is pointed out once the attempt is over" {

@@ -72,6 +72,16 @@ test "with nothing to take back, U only says so, before an attempt is begun or j
   expect player.screen().contains("Nothing to take back.") == (was.mode == :paused)
 }
 
+test "in play, it says that there's nothing to take back until three seconds into the attempt" {
+  var player = after_keys(0, []), frames = each(0, 1)  // Both are before the first tick.
+  player.wait(frames)
+  _ = player.press("u")
+  player.wait(60 - frames)
+  expect player.screen().says("Nothing to take back.")
+  player.wait(1)
+  expect player.screen().says_nothing()
+}
+
 test "after U, the screen shows that he was short of breath" {
   var player = after_keys(0, [right])
   while player.app.game.breath > 30 { player.app.next_frame() }
