@@ -2,6 +2,7 @@
 part app_rules
 
 import ./crypts { Stage, stages }
+import ./feedback { Feedback, Message, TakenBack }
 import ./forecast { Forecast, after_ticks, forecast_for, is_safe_in }
 import ./game { Action, Game, Refusal, Side }
 import ./motion { Motion, bay_width }
@@ -13,7 +14,6 @@ pub const ticks_per_second = 10
 // A wait is spread over this many ticks' worth of real time at most.
 const steps_per_wait = 15
 
-const notice_frames = 60
 const look_step = 2 * bay_width
 
 // The keeper is drawn left of center, since most of what matters is ahead of him.
@@ -33,13 +33,6 @@ pub data Wait { move: Move, ticks: Size }
 
 fn Wait.ticks_left(self, game: Game) -> Int { @move.game.ticks + @ticks - game.ticks }
 
-// What U has just done: gone back to before a wait or a move, gone back to the start, or found
-// nothing to take back.
-pub type TakenBack = wait | move(Action) | time | nothing
-
-// That a refusal is showing, since which frame, and which barrel it named then.
-data Notice { frame: Size, barrel: Size? }
-
 // What's asked before a key throws something away.
 pub type Question = quit | restart
 
@@ -48,9 +41,6 @@ pub type Question = quit | restart
 // `focus` is the column of pixels that the screen is centered on, as far as the crypt's ends allow.
 // `best` has the best score in each crypt that the keeper has got out of, and `stars` says which
 // crypts have earned one.
-// `refused_action` is the last move that he asked for, if it was refused. It outlasts its `notice`,
-// since W is still for it. `idle_wait_at` is the frame in which W found nothing to wait for, for as
-// long as that's said.
 pub type App {
   pub readonly number: StageNumber,
   pub readonly highlighted: StageNumber,
@@ -61,13 +51,10 @@ pub type App {
   pub readonly stars: List<Bool>,
   pub readonly mode: Mode = :menu,
   pub readonly has_begun: Bool = false,
-  pub readonly taken_back: TakenBack? = none,
+  pub readonly feedback: Feedback = Feedback {},
   pub readonly question: Question? = none,
   has_gone_back: Bool = false,
   last_move: Frozen<Move>? = none,
-  refused_action: Action? = none,
-  notice: Notice? = none,
-  idle_wait_at: Size? = none,
 } where best.size == stages.size and stars.size == stages.size
   // An escape is never left out of the best scores.
   claim if @game.ending == :escaped { @best[@number] is some(best) and best >= @game.score() }
@@ -122,8 +109,8 @@ pub type App {
       and 0 <= waited <= wait.ticks
       and @game == after_ticks(wait.move.game, waited)
       and @last_move == wait.move.earlier
-      and @notice is none
-      and @refused_action is none
+      and @feedback.refusal is none
+      and @feedback.refused_action is none
   }
 
 spec fn is_a_record(game: Game, was: Int?, now: Int?) -> Bool {
@@ -167,25 +154,19 @@ fn has_made_par(game: Game, number: StageNumber) -> Bool {
   game.ending == :escaped and game.score() >= stages[number].par
 }
 
-// The move whose refusal is showing. What's said about it is worked out afresh each time, so it's
-// never out of date.
-fn App.noticed_move(self) -> Action? {
-  if @notice is none { none } else { @refused_action }
-}
-
-// Why that move would be refused now.
+// Why the move whose refusal is showing would be refused now.
 pub fn App.refusal(self) -> Refusal? {
   claim match result {
-    some(refusal) => @noticed_move() is some(action)
+    some(refusal) => @feedback.move_to_explain() is some(action)
       and not @game.allows(action)
       and @game.is_true_to_the_hand(action, refusal)
-    none => if @noticed_move() is some(action) { @game.allows(action) }
+    none => if @feedback.move_to_explain() is some(action) { @game.allows(action) }
   }
 
   // A barrel that's pointed out as stuck is still there to be seen.
   claim if result is some(:stuck(number, _)) { @game.places.get(number) is some(:bay(_)) }
 
-  refusal_of(@game, try @noticed_move())
+  refusal_of(@game, try @feedback.move_to_explain())
 }
 
 fn refusal_of(take game: Game, action: Action) -> Refusal? {
@@ -194,9 +175,9 @@ fn refusal_of(take game: Game, action: Action) -> Refusal? {
 }
 
 pub fn App.is_way_open(self) -> Bool {
-  claim result == (@noticed_move() is some(action) and @game.allows(action))
+  claim result == (@feedback.move_to_explain() is some(action) and @game.allows(action))
 
-  @noticed_move() is not none and @refusal() is none
+  @feedback.move_to_explain() is not none and @refusal() is none
 }
 
 fn barrel_named(game: Game, refusal: Refusal?) -> Size? {
@@ -207,21 +188,13 @@ fn barrel_named(game: Game, refusal: Refusal?) -> Size? {
   }
 }
 
-fn has_sunk(game: Game, barrel: Size?) -> Bool {
-  barrel is some(number) and game.places[number] is :sunk(_)
-}
-
-// The hop or the paddle that W is for.
-fn App.blocked_move(self) -> Action? {
-  action = try @refused_action
-  if action is :hop(_) | :paddle(_) { action } else { none }
-}
-
 pub fn App.forecast(self) -> Forecast? {
-  if @notice is none { none } else { forecast_for(@game, try @blocked_move()) }
+  if @feedback.refusal is none {
+    none
+  } else {
+    forecast_for(@game, try @feedback.move_to_wait_for())
+  }
 }
-
-pub fn App.found_nothing_to_wait_for(self) -> Bool { @idle_wait_at is not none }
 
 fn App.enter(edit self, number: StageNumber, mode: Mode) {
   proved require mode is :menu | :paused
@@ -299,7 +272,7 @@ pub fn App.carry_on(edit self) {
 // An attempt starts out paused, so this is also how it's begun.
 pub fn App.toggle_pause(edit self) {
   @has_begun = true
-  @taken_back = none
+  @feedback.forget_taking_back()
   @mode = if @mode == :paused { :playing } else { :paused }
 }
 
@@ -316,9 +289,9 @@ pub fn App.act(edit self, action: Action) {
   claim if (old @game).allows(action) {
     @last_move is some(move)
       and move.value == (old self).move_from_here(action)
-      and @refused_action is none
+      and @feedback.refused_action is none
   } else {
-    @last_move == old @last_move and @noticed_move() == action
+    @last_move == old @last_move and @feedback.move_to_explain() == action
   }
 
   @make(@move_from_here(action))
@@ -330,10 +303,12 @@ fn App.move_from_here(self, action: Action) -> Move {
 
 fn App.make(edit self, take move: Move) {
   proved require if @game.ending is none { move.game.ending is none }
-  claim if (old @game).allows(move.action) { @refused_action is none and @notice is none }
+  claim if (old @game).allows(move.action) {
+    @feedback.refused_action is none and @feedback.refusal is none
+  }
 
   @mode = :playing
-  @clear_answers()
+  @feedback = Feedback {}
   @game.act(move.action) catch _ { return @show_refusal(move.action) }
 
   @last_move = Frozen.of(move)
@@ -344,42 +319,33 @@ fn App.make(edit self, take move: Move) {
 fn App.show_refusal(edit self, action: Action) {
   proved require @mode is not :waiting(_)
 
-  @refused_action = action
-  @notice = Notice { frame: @motion.frame, barrel: barrel_named(@game, refusal_of(@game, action)) }
-}
-
-// Forgets what came of the keys before this one.
-fn App.clear_answers(edit self) {
-  @refused_action = none
-  @notice = none
-  @idle_wait_at = none
-  @taken_back = none
+  @feedback.show_refusal(action, barrel_named(@game, refusal_of(@game, action)), @motion.frame)
 }
 
 pub fn App.begin_wait(edit self) {
   claim if old @mode is :waiting(_) {
     identical(self, old self)
-  } else if (old self).blocked_move() is some(action) {
+  } else if (old @feedback).move_to_wait_for() is some(action) {
     match forecast_for(old @game, action) {
       :safe(0) => has_made_a_move(old self, self) and @last_move?.action == action
       :safe(ticks) => @game == old @game
         and @mode == :waiting(Wait { move: (old self).move_from_here(action), ticks })
-      else => @noticed_move() == action and identical(self, App { ..old self, notice: @notice })
+      else => has_only_explained_again(old self, self, action)
     }
   } else {
-    identical(self, App { ..old self, idle_wait_at: @motion.frame })
+    has_only_found_no_wait(old self, self)
   }
 
   if @mode is :waiting(_) { return }
-  action = @blocked_move() else {
-    @idle_wait_at = @motion.frame
+  action = @feedback.move_to_wait_for() else {
+    @feedback.nothing_to_wait_for = Message { since: @motion.frame }
     return
   }
 
   match forecast_for(@game, action) {
     :safe(0) => @act(action)
     :safe(ticks) => {
-      @clear_answers()
+      @feedback = Feedback {}
       @mode = :waiting(Wait { move: @move_from_here(action), ticks })
     }
     :unsafe | :hopeless => @show_refusal(action)
@@ -407,7 +373,7 @@ pub fn App.take_back(edit self) {
   claim if old @mode is :waiting(_) or old @last_move is not none or old @game.ticks > 0 {
     goes_back_from(old self, self)
   } else {
-    identical(self, App { ..old self, taken_back: :nothing })
+    has_only_found_no_way_back(old self, self)
   }
 
   if copy @mode is :waiting(wait) {
@@ -415,22 +381,23 @@ pub fn App.take_back(edit self) {
   } else if copy @last_move is some(move) {
     @go_back(move.game, move.motion, :move(move.action))
     @last_move = move.earlier
-  } else if @game.ticks > 0 {
-    start = App(@number)
-    @go_back(start.game, start.motion, :time)
   } else {
-    @taken_back = :nothing
+    start = App(@number)
+    if @game.ticks > 0 { return @go_back(start.game, start.motion, :time) }
+
+    // No time has gone, so this counts from the start, even if a frame has been drawn since.
+    @feedback.taken_back = none
+    @feedback.nothing_to_take_back = Message { since: start.motion.frame }
   }
 }
 
 fn App.go_back(edit self, game: Game, motion: Motion, taken_back: TakenBack) {
   proved require game.ending is none
 
-  @clear_answers()
   @motion = motion.at_rest(game)
   @focus = @motion.keeper.x + lookahead
   @game = game
-  @taken_back = taken_back
+  @feedback = Feedback { taken_back }
   @has_gone_back = true
   @has_begun = true
   @mode = :paused
@@ -456,7 +423,7 @@ pub fn App.next_frame(edit self) {
   claim @game.ticks >= (old @game).ticks
 
   // However long he takes, W is still for the same move.
-  claim @refused_action == old @refused_action
+  claim @feedback.refused_action == old @feedback.refused_action
 
   // A wait goes on until it makes its move, and nothing else here makes one.
   claim if old @mode is :waiting(wait) {
@@ -467,7 +434,7 @@ pub fn App.next_frame(edit self) {
 
   if @mode is :menu | :paused { return }
 
-  named = barrel_named(@game, @refusal())
+  last_named = barrel_named(@game, @refusal())
   for done in 0..@ticks_due() {
     invariant if @mode is :waiting(wait) {
       waited = (old @game).ticks - wait.move.game.ticks + done
@@ -478,14 +445,9 @@ pub fn App.next_frame(edit self) {
   }
 
   if @mode == :hurrying and @game.is_under_water() { @mode = :playing }
-  if has_sunk(@game, named) or has_sunk(@game, @notice?.barrel) { @notice = none }
 
   @motion.advance(@game)
   @focus += (@motion.keeper.x + lookahead - @focus) / 4
-  if @notice is some(notice) and @motion.frame - notice.frame > notice_frames { @notice = none }
-  if @idle_wait_at is some(frame) and @motion.frame - frame > notice_frames { @idle_wait_at = none }
-
-  // All that U can have left showing in play is that it found nothing, at the very start.
-  if @motion.frame > notice_frames { @taken_back = none }
+  @feedback.expire(@motion.frame, @game, last_named)
   if @mode is :waiting(wait) and wait.ticks_left(@game) == 0 { @make(wait.move) }
 }

@@ -50,13 +50,14 @@ fn Model.wait(edit self, edit app: App) {
   var by_hand = copy app, frames = 0
   app.begin_wait()
   if @forecast(by_hand) is not some(:safe(_)) {
-    expect app
-      == if @refused is none {
-        App { ..by_hand, idle_wait_at: app.motion.frame }
-      } else {
-        App { ..by_hand, notice: app.notice }
-      }
+    if @refused is none {
+      by_hand.feedback.nothing_to_wait_for = Message { since: app.motion.frame }
+    } else {
+      by_hand.feedback.refusal = app.feedback.refusal
+      by_hand.feedback.first_named = app.feedback.first_named
+    }
 
+    expect app == by_hand
     expect app.forecast() == @forecast(app)
     return
   }
@@ -72,7 +73,7 @@ fn Model.wait(edit self, edit app: App) {
     frames += 1
   }
 
-  expect app.game == by_hand.game and app.mode == :playing and app.notice is none
+  expect app.game == by_hand.game and app.mode == :playing and app.feedback.refusal is none
   expect app.motion.frame % 2 == by_hand.motion.frame % 2 and frames <= 30
 }
 
@@ -82,7 +83,7 @@ fn Model.take_back(edit self, edit app: App) {
   (game, frame) = @past.pop() else (Game(app.stage().crypt), 0)
   app.take_back()
   expect app.game == game and app.motion.frame == frame
-  expect app.mode == :paused and app.is_under_way() and app.notice is none
+  expect app.mode == :paused and app.is_under_way() and app.feedback.refusal is none
   @is_clean = false
   @refused = none
   app.toggle_pause()
@@ -106,7 +107,7 @@ fn Model.check(edit self, app: App) {
   }
 
   expect app.best[app.number] == @best and app.stars[app.number] == @has_star
-  expect app.forecast() == if app.notice is none { none } else { @forecast(app) }
+  expect app.forecast() == if app.feedback.refusal is none { none } else { @forecast(app) }
 }
 
 test "U, W, the forecast, the best score and the star agree with a plain model" (seed: u32) {
@@ -164,9 +165,10 @@ test "there's no limit to how many moves can be taken back" {
   for _ in 0..10_001 { app.act(:stopper) }
   for _ in 0..10_001 {
     app.take_back()
-    expect app.taken_back == :move(:stopper)
+    expect app.feedback.taken_back == :move(:stopper)
   }
 
   app.take_back()
-  expect app.taken_back == :nothing and app.game == Game(stages[0].crypt)
+  expect app.feedback == Feedback { nothing_to_take_back: Message { since: 0 } }
+    and app.game == Game(stages[0].crypt)
 }

@@ -35,7 +35,7 @@ spec fn App.has_seen_out(self, wait: Wait) -> Bool {
     and @last_move is some(move)
     and move.value == wait.move
     and @mode == :playing
-    and @notice is none
+    and @feedback.refusal is none
 }
 
 fn after_doing(take game: Game, action: Action) -> Game {
@@ -49,8 +49,8 @@ spec fn goes_back_from(before: App, after: App) -> Bool {
   after.number == before.number
     and after.mode == :paused
     and after.is_under_way()
-    and after.notice is none
-    and after.refused_action is none
+    and after.feedback.refusal is none
+    and after.feedback.refused_action is none
     and after.has_gone_back
     and if before.mode is :waiting(wait) {
       after.game == wait.move.game
@@ -63,4 +63,29 @@ spec fn goes_back_from(before: App, after: App) -> Bool {
     } else {
       after.game == App(after.number).game and after.motion.frame == 0 and after.last_move is none
     }
+}
+
+// The refusal of the move that W is for is showing, and nothing else has changed.
+spec fn has_only_explained_again(before: App, after: App, action: Action) -> Bool {
+  Feedback { refusal, first_named, .. } = after.feedback
+  after.feedback.move_to_explain() == action
+    and has_only_said(before, after, Feedback { ..before.feedback, refusal, first_named })
+}
+
+spec fn has_only_found_no_wait(before: App, after: App) -> Bool {
+  nothing_to_wait_for = Message { since: before.motion.frame }
+  has_only_said(before, after, Feedback { ..before.feedback, nothing_to_wait_for })
+}
+
+spec fn has_only_found_no_way_back(before: App, after: App) -> Bool {
+  nothing_to_take_back = Message { since: 0 }
+  has_only_said(before, after, Feedback {
+    ..before.feedback,
+    taken_back: none,
+    nothing_to_take_back,
+  })
+}
+
+spec fn has_only_said(before: App, after: App, feedback: Feedback) -> Bool {
+  identical(after, App { ..before, feedback })
 }

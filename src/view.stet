@@ -168,7 +168,7 @@ fn fate_of_attempt(app: App) {
 }
 
 fn pause(edit app: App, columns: Size) {
-  if app.has_begun and app.taken_back is not none {
+  if app.has_begun and taken_back_text(app.game, app.feedback) is not none {
     status(app)
   } else {
     ui.text(app.stage().briefing)
@@ -186,8 +186,8 @@ fn pause(edit app: App, columns: Size) {
 fn pause_help(app: App) -> Text {
   verb = if app.has_begun { "resume" } else { "begin" }
   keys = "Enter {verb} (or P)  ←→ look around"
-  if not app.has_begun and app.taken_back is some(taken_back) {
-    "{taken_back_text(app.game, taken_back)}  {keys}  R restart  Q menu"
+  if not app.has_begun and taken_back_text(app.game, app.feedback) is some(answer) {
+    "{answer}  {keys}  R restart  Q menu"
   } else {
     "Paused.  {keys}  U take back  R restart  Q menu"
   }
@@ -201,11 +201,14 @@ fn status(app: App) {
       ui.label("Breath {"o".repeat(app.game.breath.ceil_div(6))}", style: alarm_style)
     }
 
-    if app.taken_back is some(taken_back) {
-      ui.label(taken_back_text(app.game, taken_back), style: title_style)
+    if taken_back_text(app.game, app.feedback) is some(answer) {
+      ui.label(answer, style: title_style)
     }
 
-    if app.found_nothing_to_wait_for() { ui.label("Nothing to wait for.", style: title_style) }
+    if app.feedback.nothing_to_wait_for is not none {
+      ui.label("Nothing to wait for.", style: title_style)
+    }
+
     if app.refusal() is some(refusal) {
       ui.label(explanation(app.game, refusal), style: title_style)
     } else if app.is_way_open() {

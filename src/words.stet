@@ -1,6 +1,7 @@
 // How the game's state is put into words. view.stet decides where they go.
-import ./app { Question, TakenBack, ticks_per_second }
+import ./app { Question, ticks_per_second }
 import ./barrel { barrel_height }
+import ./feedback { Feedback }
 import ./forecast { Forecast }
 import ./game { Ending, Game, Refusal, Snag }
 
@@ -42,10 +43,10 @@ pub fn is_his_stopper_out(game: Game) -> Bool {
   game.barrel_in(game.keeper) is some(number) and game.barrels[number].is_open()
 }
 
-// `game` is the moment that was gone back to.
-pub fn taken_back_text(game: Game, taken_back: TakenBack) -> Text {
-  match taken_back {
-    :nothing => "Nothing to take back."
+// U's answer, for as long as it shows. `game` is the moment that was gone back to.
+pub fn taken_back_text(game: Game, feedback: Feedback) -> Text? {
+  if feedback.nothing_to_take_back is not none { return "Nothing to take back." }
+  match try feedback.taken_back {
     :wait => "Took back the wait."
     :time => "Took back the time since the start."
     :move(:hop(side)) => "Took back a hop to the {side.name}."

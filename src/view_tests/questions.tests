@@ -17,8 +17,8 @@ fn moves_kept(take app: App) -> Int {
   var count = 0
   loop {
     app.take_back()
-    if app.taken_back is some(:time | :nothing) { return count }
-    if app.taken_back is some(:move(_)) { count += 1 }
+    if app.feedback.taken_back is some(:time) | none { return count }
+    if app.feedback.taken_back is some(:move(_)) { count += 1 }
   }
 }
 
