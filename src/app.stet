@@ -113,14 +113,6 @@ pub type App {
       and @feedback.refused_action is none
   }
 
-spec fn is_a_record(game: Game, was: Int?, now: Int?) -> Bool {
-  brought_out = game.places.count(place => place is :out)
-  game.ending == :escaped
-    and now is some(score)
-    and score == brought_out
-    and if was is some(beaten) { score > beaten } else { true }
-}
-
 pub fn App.new(number: StageNumber = 0) -> App {
   claim every best in result.best { best is none }
   claim every has_star in result.stars { not has_star }
@@ -147,11 +139,12 @@ pub fn App.is_under_way(self) -> Bool { @has_begun and @game.ending is none }
 pub fn App.earns_a_star(self) -> Bool {
   claim result == is_worth_a_star(@game, @number, @has_gone_back)
 
-  not @has_gone_back and has_made_par(@game, @number)
+  deserves_a_star(@game, @stage(), @has_gone_back)
 }
 
-fn has_made_par(game: Game, number: StageNumber) -> Bool {
-  game.ending == :escaped and game.score() >= stages[number].par
+// This doesn't take the App, whose claims don't hold between an escape and the award of its star.
+fn deserves_a_star(game: Game, stage: Stage, has_gone_back: Bool) -> Bool {
+  not has_gone_back and game.ending == :escaped and game.score() >= stage.par
 }
 
 // Why the move whose refusal is showing would be refused now.
@@ -294,14 +287,16 @@ pub fn App.act(edit self, action: Action) {
     @last_move == old @last_move and @feedback.move_to_explain() == action
   }
 
-  @make(@move_from_here(action))
+  @make_and_score(@move_from_here(action)) catch _ { @show_refusal(action) }
 }
 
 fn App.move_from_here(self, action: Action) -> Move {
   Move { action, game: @game, motion: @motion, earlier: @last_move }
 }
 
-fn App.make(edit self, take move: Move) {
+// Makes a move, keeps it for U, and records the score and any star if it got him out. Fails if it's
+// refused.
+fn App.make_and_score(edit self, take move: Move) {
   proved require if @game.ending is none { move.game.ending is none }
   claim if (old @game).allows(move.action) {
     @feedback.refused_action is none and @feedback.refusal is none
@@ -309,11 +304,11 @@ fn App.make(edit self, take move: Move) {
 
   @mode = :playing
   @feedback = Feedback {}
-  @game.act(move.action) catch _ { return @show_refusal(move.action) }
+  @game.act(move.action)
 
   @last_move = Frozen.of(move)
   if @game.ending == :escaped { @best[@number] = max(@game.score(), @best[@number] else 0) }
-  if not @has_gone_back and has_made_par(@game, @number) { @stars[@number] = true }
+  if deserves_a_star(@game, stages[@number], @has_gone_back) { @stars[@number] = true }
 }
 
 fn App.show_refusal(edit self, action: Action) {
@@ -449,5 +444,7 @@ pub fn App.next_frame(edit self) {
   @motion.advance(@game)
   @focus += (@motion.keeper.x + lookahead - @focus) / 4
   @feedback.expire(@motion.frame, @game, last_named)
-  if @mode is :waiting(wait) and wait.ticks_left(@game) == 0 { @make(wait.move) }
+  if @mode is :waiting(wait) and wait.ticks_left(@game) == 0 {
+    @make_and_score(wait.move) catch _ {}  // It's never refused, as `has_seen_out` claims above.
+  }
 }

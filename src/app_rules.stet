@@ -1,5 +1,13 @@
-// The terms that App's claims about moves, waits and stars are written in.
+// The terms that App's claims about scores, stars, moves, waits and messages are written in.
 part of app
+
+spec fn is_a_record(game: Game, was: Int?, now: Int?) -> Bool {
+  brought_out = game.places.count(place => place is :out)
+  game.ending == :escaped
+    and now is some(score)
+    and score == brought_out
+    and if was is some(beaten) { score > beaten } else { true }
+}
 
 spec fn is_worth_a_star(game: Game, number: StageNumber, has_gone_back: Bool) -> Bool {
   game.ending == :escaped
