@@ -1,10 +1,10 @@
-// What the screen shows, and what each key does.
-import bytes { encode_to, try_decode }
+// How each screen is laid out.
 import extra/term_ui as ui
-import extra/tui { Key, Style }
+import extra/tui { Style }
 import ./app { App, Question, frame_time }
 import ./crypts { stages }
-import ./game { Action, Ending, full_breath }
+import ./game { Ending, full_breath }
+import ./keys
 import ./scene
 import ./words {
   ending_text, explanation, forecast_text, hands, is_his_stopper_out, premise, question_text,
@@ -15,24 +15,11 @@ const title_style = Style { color: :yellow, bold: true }
 const alarm_style = Style { color: :red, bold: true }
 const help_style = Style { dim: true }
 
+// Below the picture there are this many rows of text, in play, in a pause and after the end.
+const text_rows = 3
+
 // A slow terminal skips frames, so a wait that has taken this long is finished at once.
 const longest_wait = 1.7s
-
-// A key that comes this soon after an Esc was pressed with Alt.
-const alt_gap = 20ms
-
-pub const action_keys: List<(Key, Action)> = [
-  (:left, :hop(:left)),
-  (:right, :hop(:right)),
-  (:char('a'), :paddle(:left)),
-  (:char('A'), :paddle(:left)),
-  (:char('d'), :paddle(:right)),
-  (:char('D'), :paddle(:right)),
-  (:down, :stopper),
-  (:char('s'), :fill),
-  (:char('S'), :fill),
-  (:up, :cut_rope),
-]
 
 pub fn show(edit app: App, has_colors: Bool) {
   if app.highlighted == app.number {
@@ -52,14 +39,8 @@ pub fn show(edit app: App, has_colors: Bool) {
     play(edit app)
   }
 
-  if is_typed('u') { app.take_back() }
-  if is_typed('r') { app.ask_to_restart() }
-  if is_typed('q') or ui.is_pressed(:escape) { app.open_menu() }
+  keys.in_any_attempt(edit app)
   if ui.every("frame", frame_time) { app.next_frame() }
-}
-
-fn is_typed(letter: Char) -> Bool {
-  ui.is_pressed(:char(letter)) or ui.is_pressed(:char(letter.upper_ascii()))
 }
 
 fn show_crypt(app: App, has_colors: Bool) {
@@ -87,39 +68,20 @@ fn header(app: App) {
   })
 }
 
-// A box over the picture, which stays where it is during play.
+// A box over the picture.
 fn dialog(name: Str, children: fn()) {
-  ui.column(height: :fixed(3), () => {})
+  // The picture fills whatever room is left, so without these blank rows it would grow and shift.
+  ui.column(height: :fixed(text_rows), () => {})
   ui.dialog(name, "Barrels in the Crypt", width: :fixed(62), gap: 1, children)
 }
 
 fn ask(edit app: App, question: Question) {
   dialog("question", () => {
     ui.label(question_text(question), style: alarm_style, align: :center)
-    ui.label("Y means yes. Any other key means no.", align: :center)
+    ui.label(keys.question_help, align: :center)
   })
 
-  // Alt and a key arrive as Esc and that key. So the question stays for a moment after an Esc, and
-  // takes that key too, which would otherwise go on to do its usual job.
-  ui.with_state("answer", "", false, try_decode<Bool>, encode_to<Bool>, (edit is_after_escape) => {
-    ui.intercept_keys(event => {
-      match event {
-        :key(:char('c'), :ctrl) => return false
-        :key(:escape, _) if not is_after_escape => is_after_escape = true
-        :key(:char('y' | 'Y'), :plain) if not is_after_escape => match question {
-          :quit => ui.quit()
-          :restart => app.restart()
-        }
-        :key(_, _) => app.answer_no()
-        else => return false
-      }
-
-      true
-    })
-
-    if is_after_escape and ui.after("alt", alt_gap) { app.answer_no() }
-    if app.question is none { is_after_escape = false }
-  })
+  keys.at_question(edit app, question)
 }
 
 fn menu(edit app: App) {
@@ -141,12 +103,8 @@ fn menu(edit app: App) {
       align: :center,
     )
     if app.is_under_way() { fate_of_attempt(app) }
-    ui.label("↑↓ choose  Enter play  Q quit", style: help_style, align: :center)
-
-    if ui.is_pressed(:up) { app.select(-1) }
-    if ui.is_pressed(:down) { app.select(1) }
-    if ui.is_pressed(:enter) { app.close_menu() }
-    if is_typed('q') and not app.ask_to_quit() { ui.quit() }
+    ui.label(keys.menu_help, style: help_style, align: :center)
+    keys.in_menu(edit app)
   })
 }
 
@@ -167,30 +125,20 @@ fn fate_of_attempt(app: App) {
   ui.label("Enter {verb} your attempt at {app.stage().name}.", style, align: :center)
 }
 
+// U's answer comes with the gauges, in place of the briefing. But until an attempt is begun the
+// briefing stays, so the answer takes its room from the last row.
 fn pause(edit app: App, columns: Size) {
-  if app.has_begun and taken_back_text(app.game, app.feedback) is not none {
-    status(app)
+  answer = taken_back_text(app.game, app.feedback)
+  if answer is not none and app.has_begun { status(app) } else { ui.text(app.stage().briefing) }
+
+  (lead, names_u) = if answer is some(said) and not app.has_begun {
+    (said, false)
   } else {
-    ui.text(app.stage().briefing)
+    ("Paused.", true)
   }
 
-  ui.label(pause_help(app), style: title_style)
-
-  if ui.is_pressed(:enter) or is_typed('p') { app.toggle_pause() }
-  middle = scene.window_middle(app.game, app.focus, columns)
-  if ui.is_pressed(:left) { app.look(:left, middle) }
-  if ui.is_pressed(:right) { app.look(:right, middle) }
-}
-
-// Until an attempt is begun, U leaves the briefing where it is, and answers in this row.
-fn pause_help(app: App) -> Text {
-  verb = if app.has_begun { "resume" } else { "begin" }
-  keys = "Enter {verb} (or P)  ←→ look around"
-  if not app.has_begun and taken_back_text(app.game, app.feedback) is some(answer) {
-    "{answer}  {keys}  R restart  Q menu"
-  } else {
-    "Paused.  {keys}  U take back  R restart  Q menu"
-  }
+  ui.label("{lead}  {keys.pause_help(app.has_begun, names_u)}", style: title_style)
+  keys.in_pause(edit app, columns)
 }
 
 // Two rows: his barrel, and then his breath and what came of the last key.
@@ -223,32 +171,16 @@ fn status(app: App) {
 
 fn play(edit app: App) {
   status(app)
-  play_help(app)
 
-  for (key, action) in action_keys {
-    if ui.is_pressed(key) { app.act(action) }
-  }
-
-  if is_typed('f') { app.toggle_hurry() }
-  if is_typed('w') { app.begin_wait() }
-  if is_typed('p') { app.toggle_pause() }
-  if app.mode is :waiting(_) and ui.after("wait", longest_wait) { app.finish_wait() }
-}
-
-// The two rows above can be full, so a forecast shares this one with shorter names for the keys.
-fn play_help(app: App) {
+  // The two rows above can be full, so a forecast shares the help's.
   ui.row(gap: 2, () => {
-    if app.forecast() is some(forecast) {
-      stopper = if is_his_stopper_out(app.game) { "plug" } else { "pull" }
-      ui.label(forecast_text(forecast), style: title_style)
-      ui.label("←→ hop AD paddle ↓ {stopper} S fill ↑ cut F hurry U back P pause", help_style)
-    } else {
-      ui.label(
-        "←→ hop  A D paddle  ↓ stopper  S fill  ↑ cut  F hurry  W wait  U back  P pause",
-        style: help_style,
-      )
-    }
+    forecast = app.forecast()
+    if forecast is some(shown) { ui.label(forecast_text(shown), style: title_style) }
+    ui.label(keys.play_help(forecast is not none, is_his_stopper_out(app.game)), style: help_style)
   })
+
+  keys.in_play(edit app)
+  if app.mode is :waiting(_) and ui.after("wait", longest_wait) { app.finish_wait() }
 }
 
 fn after_attempt(edit app: App, ending: Ending) {
@@ -257,8 +189,6 @@ fn after_attempt(edit app: App, ending: Ending) {
   score = app.game.score().with_noun("barrel", "barrels")
   star = if app.earns_a_star() { " You earn a star! ★" } else { "" }
   ui.label("Score: {score}. Par is {app.stage().par}.{star}")
-  next = if is_out { "go on" } else { "try again" }
-  ui.label("Enter {next}  U take back  R restart  Q menu", style: help_style)
-
-  if ui.is_pressed(:enter) { app.carry_on() }
+  ui.label(keys.ending_help(is_out), style: help_style)
+  keys.after_ending(edit app)
 }

@@ -1,6 +1,6 @@
 // How an attempt ends, and its score and its star.
 import ../crypts { stages }
-import ../view { action_keys }
+import ../keys { action_keys }
 import ../walkthroughs { follow, walkthroughs }
 import ./player { Player, after_keys, down, left, refused_at_the_sill, right, up }
 
