@@ -152,7 +152,7 @@ pub fn App.refusal(self) -> Refusal? {
   claim match result {
     some(refusal) => @feedback.move_to_explain() is some(action)
       and not @game.allows(action)
-      and @game.is_true_to_the_hand(action, refusal)
+      and @game.is_refusal_true(action, refusal)
     none => if @feedback.move_to_explain() is some(action) { @game.allows(action) }
   }
 

@@ -34,7 +34,7 @@ pub type Barrel {
   // A barrel only takes on water while its stopper is out, and never gets lighter.
   claim every method {
     @cargo == old @cargo
-      and (@water == old @water or (@water > old @water and (old self).is_open()))
+      and (@water == old @water or (@water > old @water and (old self).is_unplugged()))
   }
 
   // One that's set to fill hasn't got to its number yet, and will still float when it has.
@@ -42,10 +42,10 @@ pub type Barrel {
 
 pub fn Barrel.new(cargo: Cargo, rope: Height? = none) -> Barrel { Barrel { cargo, rope } }
 
-pub fn Barrel.is_open(self) -> Bool { @stopper != :plugged }
+pub fn Barrel.is_unplugged(self) -> Bool { @stopper != :plugged }
 
 pub fn Barrel.toggle_stopper(edit self) {
-  @stopper = if @is_open() { :plugged } else { :out }
+  @stopper = if @is_unplugged() { :plugged } else { :out }
 }
 
 // Sets it to fill by one hand more, unless that would sink it. Returns whether it did.
@@ -65,7 +65,7 @@ pub fn Barrel.drink(edit self, berth: Berth) -> Bool {
   claim @water == old @water + Int(result) and @rope == old @rope
   claim @stopper == stopper_at(@hands_drawn(), old @stopper)
 
-  if not @is_open() or berth.level <= berth.floor + @water / units_per_hand { return false }
+  if not @is_unplugged() or berth.level <= berth.floor + @water / units_per_hand { return false }
   @water += 1
   if @stopper == :filling_to(draft_of(@cargo, @water)) { @stopper = :plugged }
   true

@@ -96,12 +96,12 @@ test "a chamber that's spilling stays up to its sill while a barrel fills from i
 }
 
 // A plain model of one barrel's stopper. `number` is 0 unless it's set to fill.
-data PlainBarrel { draft: Int, units: Int = 0, is_open: Bool = false, number: Int = 0 }
+data PlainBarrel { draft: Int, units: Int = 0, is_unplugged: Bool = false, number: Int = 0 }
 
 fn PlainBarrel.gauge(self) -> Int { @draft + @units / 8 }
 
 fn PlainBarrel.stopper(self) -> Stopper {
-  if @number > 0 { :filling_to(@number) } else if @is_open { :out } else { :plugged }
+  if @number > 0 { :filling_to(@number) } else if @is_unplugged { :out } else { :plugged }
 }
 
 fn press_beside(edit game: Game, edit models: List<PlainBarrel>, action: Action) {
@@ -110,11 +110,11 @@ fn press_beside(edit game: Game, edit models: List<PlainBarrel>, action: Action)
   game.act(action) catch _ { is_refused = true }
   edit model = models[his else return]
   if action == :stopper {
-    model = PlainBarrel { ..model, is_open: not model.is_open, number: 0 }
+    model = PlainBarrel { ..model, is_unplugged: not model.is_unplugged, number: 0 }
   } else if action == :fill {
     number = max(model.number, model.gauge()) + 1
     expect is_refused == (number == 7)
-    if number < 7 { model = PlainBarrel { ..model, is_open: true, number } }
+    if number < 7 { model = PlainBarrel { ..model, is_unplugged: true, number } }
   }
 }
 
@@ -123,8 +123,11 @@ fn tick_beside(edit game: Game, edit models: List<PlainBarrel>) {
   game.tick()
   for at, barrel in game.barrels {
     edit model = models[at]
-    if model.is_open and barrel.water > model.units { model.units += 1 }
-    if model.gauge() == model.number { model = PlainBarrel { ..model, is_open: false, number: 0 } }
+    if model.is_unplugged and barrel.water > model.units { model.units += 1 }
+    if model.gauge() == model.number {
+      model = PlainBarrel { ..model, is_unplugged: false, number: 0 }
+    }
+
     expect barrel.water == model.units and barrel.stopper == model.stopper()
   }
 }

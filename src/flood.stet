@@ -103,7 +103,7 @@ pub fn Flood.tick(edit self) {
 
 // Takes one unit out of a chamber, for a barrel to hold.
 pub fn Flood.draw_unit(edit self, chamber: Size) {
-  require chamber < @chambers.size and @chambers[chamber].water > 0
+  require chamber < @chambers.size
   proved require @chambers[chamber].water > 0  // No barrel ever drinks from a dry chamber.
   claim @total() == (old self).total() - 1
   claim every i, each in @chambers { each.water == (old @chambers)[i].water - Int(i == chamber) }

@@ -270,7 +270,7 @@ pub fn Game.act(edit self, action: Action) {
   claim succeeds == (old self).allows(action)
   claim if succeeds { has_done(old self, self, action) } else { identical(self, old self) }
   claim if fails :stuck(number, _) { @places.get(number) is some(:bay(_)) }
-  claim if fails Refusal(refusal) { @is_true_to_the_hand(action, refusal) }
+  claim if fails Refusal(refusal) { @is_refusal_true(action, refusal) }
 
   // An action takes no time, and can't lose the attempt.
   claim @ticks == old @ticks and @breath == old @breath
@@ -298,7 +298,7 @@ fn Game.hop(edit self, side: Side) {
   claim if fails { identical(self, old self) }
   claim succeeds == (old self).can_hop(side)
   claim if succeeds { has_hopped(old self, self, side) }
-  claim if fails Refusal(refusal) { @is_true_to_the_hand(:hop(side), refusal) }
+  claim if fails Refusal(refusal) { @is_refusal_true(:hop(side), refusal) }
 
   var target = @keeper + side.step
   if 0 <= target < @bays.size and not @has_footing(target) {
@@ -347,7 +347,7 @@ fn Game.paddle(edit self, side: Side) {
   claim if fails { identical(self, old self) }
   claim succeeds == (old self).can_paddle(side)
   claim if succeeds { has_paddled(old self, self, side) }
-  claim if fails Refusal(refusal) { @is_true_to_the_hand(:paddle(side), refusal) }
+  claim if fails Refusal(refusal) { @is_refusal_true(:paddle(side), refusal) }
 
   _ = @barrel_underfoot()
   front = @front_of_line(side)

@@ -218,7 +218,7 @@ pub spec fn Game.allows(self, action: Action) -> Bool {
 
 // Whether what a refusal says about a barrel is so, and one that gives a number gives the hands by
 // which that action really missed.
-pub spec fn Game.is_true_to_the_hand(self, action: Action, refusal: Refusal) -> Bool {
+pub spec fn Game.is_refusal_true(self, action: Action, refusal: Refusal) -> Bool {
   match refusal {
     :over | :no_footing | :no_headroom => true
     :no_barrel => not @has_a_barrel_in(@keeper)

@@ -82,7 +82,8 @@ fn bay_at(game: Game, x: Int) -> Size? {
   if gutter_x <= x < stairs_x(game) { max(x, 0) / bay_width } else { none }
 }
 
-fn is_open(game: Game, x: Int, y: Int) -> Bool {
+// Whether a pixel is in a bay or on the stairs, between the floor and the roof.
+fn is_interior(game: Game, x: Int, y: Int) -> Bool {
   if bay_at(game, x) is some(bay) { return game.bays[bay].floor <= y < game.bays[bay].roof }
   stairs_x(game) <= x < door(game).x + door_width and stairs_height(game, x) <= y < vault
 }
@@ -102,9 +103,9 @@ fn backdrop(game: Game, keeper: Spot, x: Int, y: Int) -> Pixel {
   // The lantern lights what's near the keeper.
   (across, up) = (x - keeper.x - 3, y - keeper.y - 3)
   glow = if game.ending == :drowned { 0 } else { max(18 - (across * across + up * up).isqrt(), 0) }
-  if not is_open(game, x, y) {
+  if not is_interior(game, x, y) {
     if is_hole(game, x, y) { return Pixel { color: earth, matter: :air } }
-    is_edge = is_open(game, x, y + 1) or is_open(game, x, y - 1)
+    is_edge = is_interior(game, x, y + 1) or is_interior(game, x, y - 1)
     stone = if is_edge { rgb(0xa8a294) } else { masonry(x, y) }
     return Pixel { color: stone.mixed(lamplight, glow), matter: :stone }
   }
@@ -161,7 +162,7 @@ fn paint_barrel(edit picture: Picture, game: Game, motion: Motion, number: Size)
     for x in spot.x + 2..spot.x + 4 { picture.put(x, y + 1, rgb(0x48b8f8), :thing) }
   }
 
-  if barrel.is_open() {
+  if barrel.is_unplugged() {
     picture.put(spot.x + 4, spot.y + barrel_height - 1, earth, :air)
     picture.put(spot.x + 5, spot.y + barrel_height + motion.frame / 2 % 4, foam, :thing)
   }

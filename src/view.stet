@@ -7,7 +7,7 @@ import ./game { Ending, full_breath }
 import ./keys
 import ./scene
 import ./words {
-  ending_text, explanation, forecast_text, hands, is_his_stopper_out, premise, question_text,
+  ending_text, explanation, forecast_text, hands, is_his_barrel_unplugged, premise, question_text,
   taken_back_text, underfoot,
 }
 
@@ -176,7 +176,10 @@ fn play(edit app: App) {
   ui.row(gap: 2, () => {
     forecast = app.forecast()
     if forecast is some(shown) { ui.label(forecast_text(shown), style: title_style) }
-    ui.label(keys.play_help(forecast is not none, is_his_stopper_out(app.game)), style: help_style)
+    ui.label(
+      keys.play_help(forecast is not none, is_his_barrel_unplugged(app.game)),
+      style: help_style,
+    )
   })
 
   keys.in_play(edit app)

@@ -39,8 +39,8 @@ pub fn underfoot(game: Game) -> Text {
   "Your {barrel.cargo.name} barrel draws [{gauge}] {hands(draft)}. {stopper}{rope}"
 }
 
-pub fn is_his_stopper_out(game: Game) -> Bool {
-  game.barrel_in(game.keeper) is some(number) and game.barrels[number].is_open()
+pub fn is_his_barrel_unplugged(game: Game) -> Bool {
+  game.barrel_in(game.keeper) is some(number) and game.barrels[number].is_unplugged()
 }
 
 // U's answer, for as long as it shows. `game` is the moment that was gone back to.
@@ -53,7 +53,7 @@ pub fn taken_back_text(game: Game, feedback: Feedback) -> Text? {
     :move(:paddle(side)) => "Took back a paddle to the {side.name}."
     :move(:fill) => "Took back letting in a hand."
     :move(:cut_rope) => "Took back cutting the rope."
-    :move(:stopper) if is_his_stopper_out(game) => "Took back plugging the stopper."
+    :move(:stopper) if is_his_barrel_unplugged(game) => "Took back plugging the stopper."
     :move(:stopper) => "Took back pulling the stopper."
   }
 }
