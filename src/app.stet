@@ -20,7 +20,7 @@ const look_step = 2 * bay_width
 const lookahead = 2 * bay_width
 
 pub type Mode = menu | paused | playing | hurrying | waiting(Wait)
-pub type StageNumber = Int where 0 <= it < stages.size
+pub type StageIndex = Int where 0 <= it < stages.size
 
 // A move, and the moment that taking it back returns to. That has its `motion`, since the frame
 // decides when the next tick comes. The App is copied at every event, so the earlier moves are a
@@ -36,14 +36,14 @@ fn Wait.ticks_left(self, game: Game) -> Int { @move.game.ticks + @ticks - game.t
 // What's asked before a key throws something away.
 pub type Question = quit | restart
 
-// `game` is in crypt `number`. That's also the `highlighted` one, unless the menu has moved away
-// from an attempt that's under way.
+// `game` is in crypt `stage_index`. That's also the `highlighted` one, unless the menu has moved
+// away from an attempt that's under way.
 // `focus` is the column of pixels that the screen is centered on, as far as the crypt's ends allow.
 // `best` has the best score in each crypt that the keeper has got out of, and `stars` says which
 // crypts have earned one.
 pub type App {
-  pub readonly number: StageNumber,
-  pub readonly highlighted: StageNumber,
+  pub readonly stage_index: StageIndex,
+  pub readonly highlighted: StageIndex,
   pub readonly game: Game,
   pub readonly motion: Motion,
   pub readonly focus: Int,
@@ -57,23 +57,26 @@ pub type App {
   last_move: Frozen<Move>? = none,
 } where best.size == stages.size and stars.size == stages.size
   // An escape is never left out of the best scores.
-  claim if @game.ending == :escaped { @best[@number] is some(best) and best >= @game.score() }
+  claim if @game.ending == :escaped { @best[@stage_index] is some(best) and best >= @game.score() }
 
   // A best score changes only to a higher one, which he has just escaped that crypt with.
   claim every method {
-    every number, was in old @best {
-      @best[number] == was or (number == @number and is_a_record(@game, was, @best[number]))
+    every stage_index, was in old @best {
+      @best[stage_index] == was
+        or (stage_index == @stage_index and is_a_record(@game, was, @best[stage_index]))
     }
   }
 
   // An escape that's worth a star is never left without one.
-  claim if is_worth_a_star(@game, @number, @has_gone_back) { @stars[@number] }
+  claim if is_worth_a_star(@game, @stage_index, @has_gone_back) { @stars[@stage_index] }
 
   // No star is lost, and one is gained only by such an escape from that crypt.
   claim every method {
-    every number, had in old @stars {
-      @stars[number] == had
-        or (not had and number == @number and is_worth_a_star(@game, number, @has_gone_back))
+    every stage_index, had in old @stars {
+      @stars[stage_index] == had
+        or (not had
+          and stage_index == @stage_index
+          and is_worth_a_star(@game, stage_index, @has_gone_back))
     }
   }
 
@@ -94,7 +97,7 @@ pub type App {
         and @stars == old @stars
         and if (old self).is_under_way() {
           @is_under_way()
-            and @number == old @number
+            and @stage_index == old @stage_index
             and identical(@game, old @game)
             and @last_move == old @last_move
         }
@@ -113,15 +116,15 @@ pub type App {
       and @feedback.refused_action is none
   }
 
-pub fn App.new(number: StageNumber = 0) -> App {
+pub fn App.new(stage_index: StageIndex = 0) -> App {
   claim every best in result.best { best is none }
   claim every has_star in result.stars { not has_star }
 
-  game = Game(stages[number].crypt)
+  game = Game(stages[stage_index].crypt)
   motion = Motion(game)
   App {
-    number,
-    highlighted: number,
+    stage_index,
+    highlighted: stage_index,
     focus: motion.keeper.x + lookahead,
     game,
     motion,
@@ -130,14 +133,14 @@ pub fn App.new(number: StageNumber = 0) -> App {
   }
 }
 
-pub fn App.stage(self) -> read Stage { stages[@number] }
+pub fn App.stage(self) -> read Stage { stages[@stage_index] }
 
 pub fn App.total_score(self) -> Int { @best.sum(score => score else 0) }
 
 pub fn App.is_under_way(self) -> Bool { @has_begun and @game.ending is none }
 
 pub fn App.earns_a_star(self) -> Bool {
-  claim result == is_worth_a_star(@game, @number, @has_gone_back)
+  claim result == is_worth_a_star(@game, @stage_index, @has_gone_back)
 
   deserves_a_star(@game, @stage(), @has_gone_back)
 }
@@ -189,13 +192,13 @@ pub fn App.forecast(self) -> Forecast? {
   }
 }
 
-fn App.enter(edit self, number: StageNumber, mode: Mode) {
+fn App.enter(edit self, stage_index: StageIndex, mode: Mode) {
   proved require mode is :menu | :paused
 
-  self = App { ..App(number), best: @best, stars: @stars, mode }
+  self = App { ..App(stage_index), best: @best, stars: @stars, mode }
 }
 
-pub fn App.restart(edit self) { @enter(@number, :paused) }
+pub fn App.restart(edit self) { @enter(@stage_index, :paused) }
 
 // Asks first if that would throw a move away.
 pub fn App.ask_to_restart(edit self) {
@@ -232,19 +235,19 @@ pub fn App.answer_no(edit self) {
 }
 
 pub fn App.open_menu(edit self) {
-  if @game.ending is none { @mode = :menu } else { @enter(@number, :menu) }
+  if @game.ending is none { @mode = :menu } else { @enter(@stage_index, :menu) }
 }
 
 // An attempt that's under way is kept until another crypt is opened here.
 pub fn App.close_menu(edit self) {
-  claim @number == old @highlighted and @mode == :paused and @best == old @best
-  claim if @number == old @number {
+  claim @stage_index == old @highlighted and @mode == :paused and @best == old @best
+  claim if @stage_index == old @stage_index {
     identical(self, App { ..old self, mode: :paused })
   } else {
     @game.ticks == 0 and not @has_begun
   }
 
-  if @highlighted == @number { @mode = :paused } else { @enter(@highlighted, :paused) }
+  if @highlighted == @stage_index { @mode = :paused } else { @enter(@highlighted, :paused) }
 }
 
 pub fn App.select(edit self, step: Int) {
@@ -259,7 +262,7 @@ pub fn App.select(edit self, step: Int) {
 // After an attempt, goes on to the next crypt if he got out, or else tries this one again.
 pub fn App.carry_on(edit self) {
   if @game.ending != :escaped { return @restart() }
-  if StageNumber.of(@number + 1) is some(next) { @enter(next, :paused) } else { @open_menu() }
+  if StageIndex.of(@stage_index + 1) is some(next) { @enter(next, :paused) } else { @open_menu() }
 }
 
 // An attempt starts out paused, so this is also how it's begun.
@@ -307,8 +310,11 @@ fn App.make_and_score(edit self, take move: Move) {
   @game.act(move.action)
 
   @last_move = Frozen.of(move)
-  if @game.ending == :escaped { @best[@number] = max(@game.score(), @best[@number] else 0) }
-  if deserves_a_star(@game, stages[@number], @has_gone_back) { @stars[@number] = true }
+  if @game.ending == :escaped {
+    @best[@stage_index] = max(@game.score(), @best[@stage_index] else 0)
+  }
+
+  if deserves_a_star(@game, stages[@stage_index], @has_gone_back) { @stars[@stage_index] = true }
 }
 
 fn App.show_refusal(edit self, action: Action) {
@@ -364,7 +370,7 @@ pub fn App.finish_wait(edit self) {
 }
 
 pub fn App.take_back(edit self) {
-  claim @best == old @best and @stars == old @stars and @number == old @number
+  claim @best == old @best and @stars == old @stars and @stage_index == old @stage_index
   claim if old @mode is :waiting(_) or old @last_move is not none or old @game.ticks > 0 {
     goes_back_from(old self, self)
   } else {
@@ -377,7 +383,7 @@ pub fn App.take_back(edit self) {
     @go_back(move.game, move.motion, :move(move.action))
     @last_move = move.earlier
   } else {
-    start = App(@number)
+    start = App(@stage_index)
     if @game.ticks > 0 { return @go_back(start.game, start.motion, :time) }
 
     // No time has gone, so this counts from the start, even if a frame has been drawn since.
@@ -413,7 +419,7 @@ fn App.ticks_due(self) -> Int {
 }
 
 pub fn App.next_frame(edit self) {
-  claim @number == old @number and @highlighted == old @highlighted
+  claim @stage_index == old @stage_index and @highlighted == old @highlighted
   claim @has_begun == old @has_begun and @has_gone_back == old @has_gone_back
   claim @game.ticks >= (old @game).ticks
 

@@ -106,7 +106,7 @@ fn Model.check(edit self, app: App) {
     if @is_clean and app.game.barrels_out() >= app.stage().par { @has_star = true }
   }
 
-  expect app.best[app.number] == @best and app.stars[app.number] == @has_star
+  expect app.best[app.stage_index] == @best and app.stars[app.stage_index] == @has_star
   expect app.forecast() == if app.feedback.refusal is none { none } else { @forecast(app) }
 }
 

@@ -9,18 +9,18 @@ spec fn is_a_record(game: Game, was: Int?, now: Int?) -> Bool {
     and if was is some(beaten) { score > beaten } else { true }
 }
 
-spec fn is_worth_a_star(game: Game, number: StageNumber, has_gone_back: Bool) -> Bool {
+spec fn is_worth_a_star(game: Game, stage_index: StageIndex, has_gone_back: Bool) -> Bool {
   game.ending == :escaped
-    and game.places.count(place => place is :out) >= stages[number].par
+    and game.places.count(place => place is :out) >= stages[stage_index].par
     and not has_gone_back
 }
 
 spec fn App.is_new(self) -> Bool {
-  @game == App(@number).game and @last_move is none and not @has_begun and not @has_gone_back
+  @game == App(@stage_index).game and @last_move is none and not @has_begun and not @has_gone_back
 }
 
 spec fn goes_on_from(before: App, after: App) -> Bool {
-  after.number == before.number
+  after.stage_index == before.stage_index
     and after.has_gone_back == before.has_gone_back
     and after.game.ticks >= before.game.ticks
     and (after.last_move == before.last_move or has_made_a_move(before, after))
@@ -54,7 +54,7 @@ fn after_doing(take game: Game, action: Action) -> Game {
 // It's paused just before the last thing that he did, with every move from before that. That's the
 // wait that he's in, or else his last move. If there's neither, it's at the start.
 spec fn goes_back_from(before: App, after: App) -> Bool {
-  after.number == before.number
+  after.stage_index == before.stage_index
     and after.mode == :paused
     and after.is_under_way()
     and after.feedback.refusal is none
@@ -69,7 +69,9 @@ spec fn goes_back_from(before: App, after: App) -> Bool {
         and after.motion.frame == move.motion.frame
         and after.last_move == move.earlier
     } else {
-      after.game == App(after.number).game and after.motion.frame == 0 and after.last_move is none
+      after.game == App(after.stage_index).game
+        and after.motion.frame == 0
+        and after.last_move is none
     }
 }
 

@@ -27,15 +27,15 @@ fn play(crypt: Crypt, walkthrough: Str) -> Game {
 }
 
 test "every crypt can be escaped with its par, at two keys a second" {
-  number = each(0..stages.size)
-  game = play(stages[number].crypt, walkthroughs[number])
-  expect game.ending == :escaped and game.score() == stages[number].par
+  stage_index = each(0..stages.size)
+  game = play(stages[stage_index].crypt, walkthroughs[stage_index])
+  expect game.ending == :escaped and game.score() == stages[stage_index].par
 }
 
 test "the two crypts that teach the stopper can't be won the same way without it" {
-  number = each(1, 2)
-  keys = walkthroughs[number].replace("2", "").replace("3", "").replace("5", "")
-  expect play(stages[number].crypt, keys).ending != :escaped
+  stage_index = each(1, 2)
+  keys = walkthroughs[stage_index].replace("2", "").replace("3", "").replace("5", "")
+  expect play(stages[stage_index].crypt, keys).ending != :escaped
 }
 
 test "a keeper who does nothing is shut in or drowned within three minutes" {
@@ -74,8 +74,8 @@ test "every doorway has room for a barrel with the keeper on it" {
 
 test "each grate lets water through before any goes over its sill" {
   // The Narrow Door's water starts a hand above its grate, and the Ossuary's has to rise to it.
-  (number, wall, level) = each((3, 0, 6), (4, 2, 10))
-  crypt = stages[number].crypt
+  (stage_index, wall, level) = each((3, 0, 6), (4, 2, 10))
+  crypt = stages[stage_index].crypt
   var flood = crypt.flood()
   water = flood.chambers[wall + 1].water
   while flood.chambers[wall + 1].water == water { flood.tick() }

@@ -283,14 +283,14 @@ Watched is Walker {
 
 test "every frame of a walkthrough shows all of the stone, and all of the keeper" {
   set_time_limit(120s)
-  number = each(0..stages.size)
-  var watched = Watched { app: App(number) }
+  stage_index = each(0..stages.size)
+  var watched = Watched { app: App(stage_index) }
   watched.app.toggle_pause()
-  follow(edit watched, walkthroughs[number])
+  follow(edit watched, walkthroughs[stage_index])
   for _ in 0..30 { watched.step() }
 
   edit app = watched.app
-  expect app.game.score() == stages[number].par and app.motion.keeper == door(app.game)
+  expect app.game.score() == stages[stage_index].par and app.motion.keeper == door(app.game)
 
   // So does the picture after each U, all the way back to the start, wherever he had looked.
   while app.game.ticks > 0 {

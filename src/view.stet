@@ -22,7 +22,7 @@ const text_rows = 3
 const longest_wait = 1.7s
 
 pub fn show(edit app: App, has_colors: Bool) {
-  if app.highlighted == app.number {
+  if app.highlighted == app.stage_index {
     show_crypt(app, has_colors)
   } else {
     show_crypt(App(app.highlighted), has_colors)
@@ -57,7 +57,7 @@ fn show_crypt(app: App, has_colors: Bool) {
 
 fn header(app: App) {
   ui.row(gap: 3, () => {
-    ui.label("{app.number + 1}. {app.stage().name}", style: title_style)
+    ui.label("{app.stage_index + 1}. {app.stage().name}", style: title_style)
     ui.spacer()
     hands_left = app.game.mark - app.game.last_level()
     ui.label(
@@ -88,12 +88,12 @@ fn menu(edit app: App) {
   dialog("menu", () => {
     ui.text(premise)
     ui.column(() => {
-      for number, stage in stages {
-        result = if app.best[number] is some(score) { "{score} of {stage.par}" } else { "-" }
-        star = if app.stars[number] { "★" } else { " " }
-        line = " {number + 1}. {stage.name.pad_end(20)} {result.pad_start(7)} {star} "
-        style = Style { reverse: number == app.highlighted }
-        ui.label(line + attempt_mark(app, number), style, align: :center)
+      for stage_index, stage in stages {
+        result = if app.best[stage_index] is some(score) { "{score} of {stage.par}" } else { "-" }
+        star = if app.stars[stage_index] { "★" } else { " " }
+        line = " {stage_index + 1}. {stage.name.pad_end(20)} {result.pad_start(7)} {star} "
+        style = Style { reverse: stage_index == app.highlighted }
+        ui.label(line + attempt_mark(app, stage_index), style, align: :center)
       }
     })
 
@@ -109,14 +109,14 @@ fn menu(edit app: App) {
 }
 
 // The other crypts get spaces of the same width, which keeps the list lined up.
-fn attempt_mark(app: App, number: Size) -> Text {
+fn attempt_mark(app: App, stage_index: Size) -> Text {
   if not app.is_under_way() { return "" }
   mark = " under way "
-  if number == app.number { mark } else { " ".repeat(mark.size) }
+  if stage_index == app.stage_index { mark } else { " ".repeat(mark.size) }
 }
 
 fn fate_of_attempt(app: App) {
-  (verb, style) = if app.highlighted == app.number {
+  (verb, style) = if app.highlighted == app.stage_index {
     ("resumes", Style {})
   } else {
     ("drops", alarm_style)

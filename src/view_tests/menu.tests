@@ -1,6 +1,6 @@
 // The menu: what it shows, and that it leaves an attempt as it was.
 import extra/term_ui as ui
-import ../app { StageNumber }
+import ../app { StageIndex }
 import ../crypts { stages }
 import ../game { Game }
 import ./player { Moves, Player, Screen, after_moves, down, left, partway_through, right, up }
@@ -57,16 +57,16 @@ test "an attempt is under way once it's begun, even before a tick, and until it'
 }
 
 test "after any look through the menu, his own crypt is as he left it, and any other is new" (
-  number: StageNumber,
+  stage_index: StageIndex,
   moves: Moves,
   looks: [Bool; 6],
 ) {
-  var player = after_moves(number, moves)
+  var player = after_moves(stage_index, moves)
   if player.app.mode != :paused { _ = player.press("p") }
   left_as = player.app
   screen = player.screen()
 
-  var highlighted: Int = number
+  var highlighted: Int = stage_index
   _ = player.press("q")
   for is_down in looks {
     _ = player.press(if is_down { down } else { up })
@@ -74,7 +74,7 @@ test "after any look through the menu, his own crypt is as he left it, and any o
     player.wait(1)
   }
 
-  if highlighted == number {
+  if highlighted == stage_index {
     expect player.press("\r") == screen and player.app == left_as
   } else {
     expect player.press("\r").contains("Enter begin") and player.app == Player(highlighted).app
@@ -82,8 +82,8 @@ test "after any look through the menu, his own crypt is as he left it, and any o
 }
 
 test "the header and the picture behind the menu show the highlighted crypt" {
-  (number, steps) = (each(0..stages.size), each(1..stages.size))
-  var player = Player(number), idler = Player((number + steps) % stages.size)
+  (stage_index, steps) = (each(0..stages.size), each(1..stages.size))
+  var player = Player(stage_index), idler = Player((stage_index + steps) % stages.size)
   _ = player.press("\rd")
   player.wait(4)
   playing = player.screen()
@@ -92,17 +92,17 @@ test "the header and the picture behind the menu show the highlighted crypt" {
 }
 
 test "the menu is whole at 80 by 24 with an attempt under way, and highlights one crypt" {
-  (number, steps) = (each(0..stages.size), each(0..stages.size))
-  var player = Player(number)
+  (stage_index, steps) = (each(0..stages.size), each(0..stages.size))
+  var player = Player(stage_index)
   screen = player.press("\rq" + down.repeat(steps))
   expect not screen.contains("…") and screen.contains("Q quit")
-  expect screen.marked() == [stages[number].name]
+  expect screen.marked() == [stages[stage_index].name]
 
   verb = if steps == 0 { "resumes" } else { "drops" }
-  expect screen.contains("Enter {verb} your attempt at {stages[number].name}.")
+  expect screen.contains("Enter {verb} your attempt at {stages[stage_index].name}.")
   highlight = ui.highlighted_text(player.frame())
   for other, stage in stages {
-    expect highlight.contains(stage.name) == (other == (number + steps) % stages.size)
+    expect highlight.contains(stage.name) == (other == (stage_index + steps) % stages.size)
   }
 }
 

@@ -1,6 +1,6 @@
 // The picture as the player sees it. scene.tests has how it's painted.
 import extra/tui { Color, Style }
-import ../app { StageNumber }
+import ../app { StageIndex }
 import ./player { Player, after_keys, down, left, right }
 
 const lit = Color.rgb(0xff, 0xc8, 0x60)
@@ -37,11 +37,11 @@ test "the first press of an arrow moves the picture, from either end of the cryp
 }
 
 test "an arrow moves the picture unless that end is in view, at any width" (
-  number: StageNumber,
+  stage_index: StageIndex,
   extra_columns: u8,
   looks: [Bool; 12],
 ) {
-  var player = Player(number), far_looker = Player(number)
+  var player = Player(stage_index), far_looker = Player(stage_index)
   size = (80 + extra_columns % 120, 24)
   player.session.resize(size)
   far_looker.session.resize(size)

@@ -1,7 +1,7 @@
 // A player at the keyboard, for the tests in this folder. A Session runs the view with no terminal.
 import extra/term_ui as ui
 import extra/tui
-import ../app { App, StageNumber, frame_time }
+import ../app { App, StageIndex, frame_time }
 import ../crypts { stages }
 import ../game { Action, Game }
 import ../view { show }
@@ -83,9 +83,9 @@ pub data Player { app: App, session: ui.Session, has_colors: Bool = false }
 pub fn Player.facing(take app: App) -> Player { Player { app, session: ui.Session((80, 24)) } }
 
 // Chooses a crypt from the menu.
-pub fn Player.new(number: StageNumber) -> Player {
+pub fn Player.new(stage_index: StageIndex) -> Player {
   var player = Player.facing(App())
-  _ = player.press(down.repeat(number) + "\r")
+  _ = player.press(down.repeat(stage_index) + "\r")
   player
 }
 
@@ -184,8 +184,8 @@ pub fn Player.is_paused_at(edit self, ticks: Int) -> Bool {
 }
 
 // Begins a crypt, and plays the keys.
-pub fn after_keys(number: StageNumber, keys: [Str]) -> Player {
-  var player = Player(number)
+pub fn after_keys(stage_index: StageIndex, keys: [Str]) -> Player {
+  var player = Player(stage_index)
   _ = player.press("\r")
   _ = player.play(keys)
   player
@@ -213,9 +213,9 @@ pub fn partway_through() -> Player {
 pub type Moves = List<(u8, u8)> where it.size <= 8
 
 // Begins a crypt, and makes the moves. They're over too soon for the attempt to be lost.
-pub fn after_moves(number: StageNumber, moves: Moves) -> Player {
+pub fn after_moves(stage_index: StageIndex, moves: Moves) -> Player {
   keys = [left, right, up, down, "s", "a", "d", "f", "p"]
-  var player = Player(number)
+  var player = Player(stage_index)
   _ = player.press("\r")
   for (choice, frames) in moves {
     _ = player.press(keys[choice % keys.size])

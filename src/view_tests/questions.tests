@@ -1,5 +1,5 @@
 // The questions that Q and R ask before they throw anything away.
-import ../app { App, StageNumber }
+import ../app { App, StageIndex }
 import ./player {
   Moves, Player, after_keys, after_moves, down, left, partway_through, refused_at_the_sill, right,
   up,
@@ -146,11 +146,11 @@ test "a Y still means yes just after a no that had Alt" {
 }
 
 test "without a Y, no keys end the program or drop moves that the screen didn't warn of" (
-  number: StageNumber,
+  stage_index: StageIndex,
   moves: Moves,
   slips: [u8; 10],
 ) {
-  var player = after_moves(number, moves)
+  var player = after_moves(stage_index, moves)
   for choice in slips {
     key = stray_keys[choice % stray_keys.size]
     if key == "u" or (key == "\r" and player.screen().contains("Enter drops")) { continue }

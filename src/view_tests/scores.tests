@@ -147,11 +147,11 @@ test "The Low Arch's star can be earned with S, and no other key for a stopper" 
 
 test "the whole game can be won from the keyboard, at two keys a second" {
   var player = Player(0)
-  for number, walkthrough in walkthroughs {
+  for stage_index, walkthrough in walkthroughs {
     _ = player.press("\r")
     follow(edit player, walkthrough)
 
-    par = stages[number].par
+    par = stages[stage_index].par
     expect player.screen().contains("Score: {par} barrels. Par is {par}.")
     _ = player.press("\r")
   }

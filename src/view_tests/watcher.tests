@@ -106,11 +106,14 @@ test "whatever the screen says about a refused move is true, and W always answer
     :paddle(:left),
   ]
   var rng = random.new(seed), watcher = Watcher {}
-  number = rng.below(stages.size)
-  var player = Player(number)
+  stage_index = rng.below(stages.size)
+  var player = Player(stage_index)
   player.session.resize((80, 4))  // It's quicker with no picture.
   _ = player.press("\r")
-  follow(edit player, walkthroughs[number].first_bytes(rng.below(walkthroughs[number].size)))
+  follow(
+    edit player,
+    walkthroughs[stage_index].first_bytes(rng.below(walkthroughs[stage_index].size)),
+  )
 
   for _ in 0..28 {
     if player.app.game.ending is not none { return }
