@@ -160,7 +160,9 @@ pub fn App.refusal(self) -> Refusal? {
   }
 
   // A barrel that's pointed out as stuck is still there to be seen.
-  claim if result is some(:stuck(number, _)) { @game.places.get(number) is some(:bay(_)) }
+  claim if result is some(:stuck(barrel_index, _)) {
+    @game.places.get(barrel_index) is some(:bay(_))
+  }
 
   refusal_of(@game, try @feedback.move_to_explain())
 }
@@ -178,7 +180,7 @@ pub fn App.is_way_open(self) -> Bool {
 
 fn barrel_named(game: Game, refusal: Refusal?) -> Size? {
   match try refusal {
-    :stuck(number, _) => number
+    :stuck(barrel_index, _) => barrel_index
     :no_rope | :would_sink => game.barrel_in(game.keeper)
     :over | :no_barrel | :no_footing | :no_headroom | :out_of_reach(_) => none
   }

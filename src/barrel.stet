@@ -37,7 +37,7 @@ pub type Barrel {
       and (@water == old @water or (@water > old @water and (old self).is_unplugged()))
   }
 
-  // One that's set to fill hasn't got to its number yet, and will still float when it has.
+  // One that's set to fill hasn't got to its goal yet, and will still float when it has.
   claim if @stopper is :filling_to(hands) { @hands_drawn() < hands <= 6 }
 
 pub fn Barrel.new(cargo: Cargo, rope: Height? = none) -> Barrel { Barrel { cargo, rope } }

@@ -48,7 +48,7 @@ test "a slack rope changes nothing, and a taut one keeps the barrel from dipping
   }
 }
 
-test "a barrel that's set to fill plugs itself with the unit that brings it to its number" {
+test "a barrel that's set to fill plugs itself with the unit that brings it to its goal" {
   (cargo, draft) = each((Cargo.empty, 1), (Cargo.cider, 2), (Cargo.ale, 3), (Cargo.wine, 4))
   (head_start, hands) = (each(0, 1, 7), each(1..=6 - draft))
   var barrel = after_drinking(head_start, Barrel(cargo), deep)

@@ -95,13 +95,13 @@ test "a chamber that's spilling stays up to its sill while a barrel fills from i
   }
 }
 
-// A plain model of one barrel's stopper. `number` is 0 unless it's set to fill.
-data PlainBarrel { draft: Int, units: Int = 0, is_unplugged: Bool = false, number: Int = 0 }
+// A plain model of one barrel's stopper. `goal` is 0 unless it's set to fill.
+data PlainBarrel { draft: Int, units: Int = 0, is_unplugged: Bool = false, goal: Int = 0 }
 
 fn PlainBarrel.gauge(self) -> Int { @draft + @units / 8 }
 
 fn PlainBarrel.stopper(self) -> Stopper {
-  if @number > 0 { :filling_to(@number) } else if @is_unplugged { :out } else { :plugged }
+  if @goal > 0 { :filling_to(@goal) } else if @is_unplugged { :out } else { :plugged }
 }
 
 fn press_beside(edit game: Game, edit models: List<PlainBarrel>, action: Action) {
@@ -110,11 +110,11 @@ fn press_beside(edit game: Game, edit models: List<PlainBarrel>, action: Action)
   game.act(action) catch _ { is_refused = true }
   edit model = models[his else return]
   if action == :stopper {
-    model = PlainBarrel { ..model, is_unplugged: not model.is_unplugged, number: 0 }
+    model = PlainBarrel { ..model, is_unplugged: not model.is_unplugged, goal: 0 }
   } else if action == :fill {
-    number = max(model.number, model.gauge()) + 1
-    expect is_refused == (number == 7)
-    if number < 7 { model = PlainBarrel { ..model, is_unplugged: true, number } }
+    goal = max(model.goal, model.gauge()) + 1
+    expect is_refused == (goal == 7)
+    if goal < 7 { model = PlainBarrel { ..model, is_unplugged: true, goal } }
   }
 }
 
@@ -124,8 +124,8 @@ fn tick_beside(edit game: Game, edit models: List<PlainBarrel>) {
   for at, barrel in game.barrels {
     edit model = models[at]
     if model.is_unplugged and barrel.water > model.units { model.units += 1 }
-    if model.gauge() == model.number {
-      model = PlainBarrel { ..model, is_unplugged: false, number: 0 }
+    if model.gauge() == model.goal {
+      model = PlainBarrel { ..model, is_unplugged: false, goal: 0 }
     }
 
     expect barrel.water == model.units and barrel.stopper == model.stopper()

@@ -109,7 +109,7 @@ pub type Game {
       and every i, was in old @barrels { could_become(was, @barrels[i]) }
   }
 
-  // A barrel that's set to fill never comes to draw more than its number, and never sinks.
+  // A barrel that's set to fill never comes to draw more than its goal, and never sinks.
   claim every method {
     every i, was in old @barrels {
       if was.stopper is :filling_to(hands) {
@@ -182,10 +182,10 @@ pub fn Game.berth(self, bay: Size) -> Berth {
   Berth { floor: stone.floor, roof: stone.roof, level: @flood.chambers[stone.chamber].level() }
 }
 
-// Returns the number of the barrel that's in a bay.
+// Returns the index of the barrel that's in a bay.
 pub fn Game.barrel_in(self, bay: Size) -> Size? {
-  claim if result is some(number) {
-    @places[number] == :bay(bay)
+  claim if result is some(barrel_index) {
+    @places[barrel_index] == :bay(bay)
   } else {
     not @has_a_barrel_in(bay)
   }
@@ -206,8 +206,8 @@ pub fn Game.top(self, bay: Size) -> Int {
   claim if @places.has(:bay(bay)) { @bays[bay].floor + 7 <= result <= @bays[bay].roof }
   claim if bay == @whereabouts() { @bays[bay].floor <= result <= @bays[bay].roof - 3 }
 
-  number = @barrel_in(bay) else return @bays[bay].floor
-  @barrels[number].top(@berth(bay), is_ridden: bay == @keeper and @ending != :escaped)
+  barrel_index = @barrel_in(bay) else return @bays[bay].floor
+  @barrels[barrel_index].top(@berth(bay), is_ridden: bay == @keeper and @ending != :escaped)
 }
 
 pub fn Game.feet(self) -> Int { @top(@keeper) }
@@ -252,16 +252,16 @@ fn Game.fill_open_barrels(edit self) {
   claim has_only_soaked(old self, self)
   claim every i in 0..@barrels.size { has_drunk_if_it_could(old self, self, i) }
 
-  for number in 0..@barrels.size {
-    invariant every done in 0..number { has_drunk_if_it_could(old self, self, done) }
+  for barrel_index in 0..@barrels.size {
+    invariant every done in 0..barrel_index { has_drunk_if_it_could(old self, self, done) }
     invariant every i, was in old @flood.chambers {
       @flood.chambers[i].water + drunk_from(i, old self, @barrels) == was.water
     }
 
-    :bay(bay) = @places[number] else continue
-    if @barrels[number].drink(@berth(bay)) {
+    :bay(bay) = @places[barrel_index] else continue
+    if @barrels[barrel_index].drink(@berth(bay)) {
       @flood.draw_unit(@bays[bay].chamber)
-      if @barrels[number].is_too_heavy_to_float() { @places[number] = :sunk(bay) }
+      if @barrels[barrel_index].is_too_heavy_to_float() { @places[barrel_index] = :sunk(bay) }
     }
   }
 }
@@ -269,7 +269,7 @@ fn Game.fill_open_barrels(edit self) {
 pub fn Game.act(edit self, action: Action) {
   claim succeeds == (old self).allows(action)
   claim if succeeds { has_done(old self, self, action) } else { identical(self, old self) }
-  claim if fails :stuck(number, _) { @places.get(number) is some(:bay(_)) }
+  claim if fails :stuck(barrel_index, _) { @places.get(barrel_index) is some(:bay(_)) }
   claim if fails Refusal(refusal) { @is_refusal_true(action, refusal) }
 
   // An action takes no time, and can't lose the attempt.
@@ -283,9 +283,9 @@ pub fn Game.act(edit self, action: Action) {
     :stopper => @barrels[@barrel_underfoot()].toggle_stopper()
     :fill => if not @barrels[@barrel_underfoot()].let_in_a_hand() { fail Refusal.would_sink }
     :cut_rope => {
-      number = @barrel_underfoot()
-      if @barrels[number].rope is none { fail Refusal.no_rope }
-      @barrels[number].cut_rope()
+      barrel_index = @barrel_underfoot()
+      if @barrels[barrel_index].rope is none { fail Refusal.no_rope }
+      @barrels[barrel_index].cut_rope()
     }
   }
 }
@@ -357,13 +357,15 @@ fn Game.paddle(edit self, side: Side) {
     if place is :bay(bay) { @is_in_line(bay, side) == (first <= bay <= last) }
   }
 
-  for number, place in @places {
-    invariant every done in 0..number {
+  for barrel_index, place in @places {
+    invariant every done in 0..barrel_index {
       if @places[done] is :bay(bay) and first <= bay <= last { @can_shift(done, bay, side) }
     }
 
-    if place is :bay(bay) and first <= bay <= last and @snag(number, bay, side) is some(snag) {
-      fail Refusal.stuck(number, snag)
+    if place is :bay(bay)
+        and first <= bay <= last
+        and @snag(barrel_index, bay, side) is some(snag) {
+      fail Refusal.stuck(barrel_index, snag)
     }
   }
 
@@ -397,12 +399,12 @@ fn Game.place_at(self, bay: Size) -> Place {
 
 // Returns what would stop the barrel in `bay` from moving to the next bay, apart from other
 // barrels.
-fn Game.snag(self, number: Size, bay: Size, side: Side) -> Snag? {
-  proved require number < @places.size and @places[number] == :bay(bay)
-  claim (result is none) == @can_shift(number, bay, side)
-  claim if result is some(snag) { @misses_by(number, bay, side, snag) }
+fn Game.snag(self, barrel_index: Size, bay: Size, side: Side) -> Snag? {
+  proved require barrel_index < @places.size and @places[barrel_index] == :bay(bay)
+  claim (result is none) == @can_shift(barrel_index, bay, side)
+  claim if result is some(snag) { @misses_by(barrel_index, bay, side, snag) }
 
-  barrel = @barrels[number]
+  barrel = @barrels[barrel_index]
   berth = @berth(bay)
   is_ridden = bay == @keeper
   target = bay + side.step

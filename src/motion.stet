@@ -26,7 +26,7 @@ pub type Motion {
 }
 
 pub fn Motion.new(game: Game) -> Motion {
-  barrels = List.filled_by(game.barrels.size, number => barrel_spot(game, number))
+  barrels = List.filled_by(game.barrels.size, barrel_index => barrel_spot(game, barrel_index))
   Motion { keeper: keeper_spot(game), stature: resting_stature(game), barrels }
 }
 
@@ -37,8 +37,9 @@ pub fn Motion.at_rest(self, game: Game) -> Motion {
 
 pub fn Motion.advance(edit self, game: Game) {
   @frame += 1
-  for number in 0..@barrels.size {
-    @barrels[number] = approach(game, @barrels[number], barrel_spot(game, number), barrel_height)
+  for barrel_index in 0..@barrels.size {
+    @barrels[barrel_index] =
+      approach(game, @barrels[barrel_index], barrel_spot(game, barrel_index), barrel_height)
   }
 
   goal = keeper_spot(game)
@@ -53,7 +54,10 @@ pub fn Motion.advance(edit self, game: Game) {
 
 // How far above his spot the keeper is drawn, so that a hop is an arc and paddling isn't.
 pub fn Motion.leap(self, game: Game) -> Int {
-  if game.barrel_in(game.keeper) is some(number) and @barrels[number].x == @keeper.x { return 0 }
+  if game.barrel_in(game.keeper) is some(barrel_index) and @barrels[barrel_index].x == @keeper.x {
+    return 0
+  }
+
   if game.ending is not none { return 0 }
   arc = min((@keeper.x - game.keeper * bay_width).abs(), 2)
   min(arc, roof_over(game, @keeper.x) - @keeper.y - @stature)
@@ -80,14 +84,14 @@ fn resting_stature(game: Game) -> Int {
   if game.ending == :escaped { keeper_height } else { game.head() - game.feet() }
 }
 
-fn barrel_spot(game: Game, number: Size) -> Spot {
+fn barrel_spot(game: Game, barrel_index: Size) -> Spot {
   // A barrel's spot is at the height that it floats at now.
-  claim if game.places[number] is :bay(bay) {
+  claim if game.places[barrel_index] is :bay(bay) {
     result.x == bay * bay_width
-      and result.y == game.barrels[number].base(game.berth(bay), bay == game.whereabouts())
+      and result.y == game.barrels[barrel_index].base(game.berth(bay), bay == game.whereabouts())
   }
 
-  match game.places[number] {
+  match game.places[barrel_index] {
     :bay(bay) => Spot { x: bay * bay_width, y: game.top(bay) - barrel_height }
     :sunk(bay) => Spot { x: bay * bay_width, y: game.bays[bay].floor }
     :out => door(game)

@@ -58,8 +58,8 @@ test "whatever he does, every figure comes to rest where the game has it" (
       expect motion.keeper == Spot { x: 7 * game.keeper, y: game.feet() }
     }
 
-    for number, place in game.places {
-      expect motion.barrels[number] == match place {
+    for barrel_index, place in game.places {
+      expect motion.barrels[barrel_index] == match place {
         :bay(bay) => Spot { x: 7 * bay, y: game.top(bay) - 7 }
         :sunk(bay) => Spot { x: 7 * bay, y: game.bays[bay].floor }
         :out => door(game)

@@ -62,13 +62,13 @@ spec fn is_left_of(place: Place, other: Place) -> Bool {
 }
 
 // Whether a barrel, as it floats now, could get to `place` without passing through stone.
-spec fn Game.has_a_clear_way(self, number: Int, place: Place) -> Bool {
-  require 0 <= number < @places.size
+spec fn Game.has_a_clear_way(self, barrel_index: Int, place: Place) -> Bool {
+  require 0 <= barrel_index < @places.size
 
-  :bay(from) = @places[number] else return false
+  :bay(from) = @places[barrel_index] else return false
   if place == :sunk(from) { return true }
 
-  barrel = @barrels[number]
+  barrel = @barrels[barrel_index]
   base = barrel.base(@berth(from), from == @keeper)
   barrel.rope is none and match place {
     :bay(to) => (to == from + 1 or to == from - 1)
@@ -172,15 +172,15 @@ spec fn Game.is_in_line(self, bay: Int, side: Side) -> Bool {
 }
 
 // Whether the barrel in bay `from` is free to move on. It can't be dragged along the floor.
-spec fn Game.can_shift(self, number: Int, from: Int, side: Side) -> Bool {
-  require 0 <= number < @places.size and 0 <= from < @bays.size
+spec fn Game.can_shift(self, barrel_index: Int, from: Int, side: Side) -> Bool {
+  require 0 <= barrel_index < @places.size and 0 <= from < @bays.size
 
   to = from + direction(side)
-  if to == @bays.size { return @has_a_clear_way(number, :out) }
+  if to == @bays.size { return @has_a_clear_way(barrel_index, :out) }
 
   to >= 0
-    and @has_a_clear_way(number, :bay(to))
-    and @barrels[number].floating_base(@berth(from).level, from == @keeper) >= @bays[to].floor
+    and @has_a_clear_way(barrel_index, :bay(to))
+    and @barrels[barrel_index].floating_base(@berth(from).level, from == @keeper) >= @bays[to].floor
 }
 
 spec fn Game.can_paddle(self, side: Side) -> Bool {
@@ -207,9 +207,7 @@ pub spec fn Game.allows(self, action: Action) -> Bool {
     :hop(side) => @can_hop(side)
     :paddle(side) => @can_paddle(side)
     :stopper => @has_a_barrel_in(@keeper)
-    :fill => any i in 0..@places.size {
-      @places[i] == :bay(@keeper) and next_number(@barrels[i]) < 7
-    }
+    :fill => any i in 0..@places.size { @places[i] == :bay(@keeper) and next_goal(@barrels[i]) < 7 }
     :cut_rope => any i in 0..@places.size {
       @places[i] == :bay(@keeper) and @barrels[i].rope is not none
     }
@@ -226,14 +224,14 @@ pub spec fn Game.is_refusal_true(self, action: Action, refusal: Refusal) -> Bool
       @places[i] == :bay(@keeper) and @barrels[i].rope is none
     }
     :would_sink => any i in 0..@places.size {
-      @places[i] == :bay(@keeper) and next_number(@barrels[i]) >= 7
+      @places[i] == :bay(@keeper) and next_goal(@barrels[i]) >= 7
     }
     :out_of_reach(hands) =>
       action is :hop(side) and hands > 0 and hands == @height_in_the_way(side) - (@top(@keeper) + 4)
-    :stuck(number, snag) => action is :paddle(side)
-      and @places.get(number) is some(:bay(bay))
+    :stuck(barrel_index, snag) => action is :paddle(side)
+      and @places.get(barrel_index) is some(:bay(bay))
       and @is_in_line(bay, side)
-      and @misses_by(number, bay, side, snag)
+      and @misses_by(barrel_index, bay, side, snag)
   }
 }
 
@@ -246,10 +244,10 @@ spec fn Game.height_in_the_way(self, side: Side) -> Int {
 }
 
 // Whether a snag is what stops the barrel in bay `from`, and by just that many hands.
-spec fn Game.misses_by(self, number: Int, from: Int, side: Side, snag: Snag) -> Bool {
-  require 0 <= number < @places.size and 0 <= from < @bays.size
+spec fn Game.misses_by(self, barrel_index: Int, from: Int, side: Side, snag: Snag) -> Bool {
+  require 0 <= barrel_index < @places.size and 0 <= from < @bays.size
 
-  (barrel, berth, is_ridden) = (@barrels[number], @berth(from), from == @keeper)
+  (barrel, berth, is_ridden) = (@barrels[barrel_index], @berth(from), from == @keeper)
   to = from + direction(side)
   match snag {
     :rope => barrel.rope is not none
@@ -290,13 +288,13 @@ spec fn has_tended(before: Game, after: Game, action: Action) -> Bool {
 spec fn stopper_after(action: Action, was: Barrel) -> Stopper {
   match action {
     :stopper => if was.stopper is :plugged { :out } else { :plugged }
-    :fill => :filling_to(next_number(was))
+    :fill => :filling_to(next_goal(was))
     else => was.stopper
   }
 }
 
 // One more than it's already set to fill to, or else one more than its gauge shows.
-spec fn next_number(barrel: Barrel) -> Int {
+spec fn next_goal(barrel: Barrel) -> Int {
   1 + if barrel.stopper is :filling_to(hands) { hands } else { barrel.hands_drawn() }
 }
 
@@ -316,14 +314,14 @@ spec fn has_only_soaked(before: Game, after: Game) -> Bool {
 }
 
 // An open barrel has gained a unit, unless the water around it is no higher than the water in it.
-spec fn has_drunk_if_it_could(before: Game, after: Game, number: Int) -> Bool {
-  require 0 <= number < before.barrels.size and after.barrels.size == before.barrels.size
+spec fn has_drunk_if_it_could(before: Game, after: Game, barrel_index: Int) -> Bool {
+  require 0 <= barrel_index < before.barrels.size and after.barrels.size == before.barrels.size
 
-  :bay(bay) = before.places[number] else return true
-  (was, stone) = (before.barrels[number], before.bays[bay])
+  :bay(bay) = before.places[barrel_index] else return true
+  (was, stone) = (before.barrels[barrel_index], before.bays[bay])
   chamber = left_by_the_barrels(before, after.barrels).chambers[stone.chamber]
   was.stopper is :plugged
-    or after.barrels[number].water == was.water + 1
+    or after.barrels[barrel_index].water == was.water + 1
     or not flood.reaches(chamber, stone.floor + was.water / 8 + 1)
 }
 

@@ -60,7 +60,10 @@ pub fn paint(game: Game, motion: Motion, focus: Int, width: Size, height: Size) 
   bottom = window_start(motion.keeper.y, height, 0, vault + 1)
   var picture = Picture(left, bottom, width, height, (x, y) => backdrop(game, motion.keeper, x, y))
   paint_mark(edit picture, game)
-  for number in 0..game.barrels.size { paint_barrel(edit picture, game, motion, number) }
+  for barrel_index in 0..game.barrels.size {
+    paint_barrel(edit picture, game, motion, barrel_index)
+  }
+
   paint_keeper(edit picture, game, motion)
   paint_water(edit picture, game, motion.frame)
   paint_falls(edit picture, game, motion.frame)
@@ -146,11 +149,11 @@ fn paint_mark(edit picture: Picture, game: Game) {
   }
 }
 
-fn paint_barrel(edit picture: Picture, game: Game, motion: Motion, number: Size) {
-  barrel = game.barrels[number]
-  spot = motion.barrels[number]
+fn paint_barrel(edit picture: Picture, game: Game, motion: Motion, barrel_index: Size) {
+  barrel = game.barrels[barrel_index]
+  spot = motion.barrels[barrel_index]
   if spot == door(game) { return }
-  if game.places[number] is :sunk(bay) and spot.y == game.bays[bay].floor {
+  if game.places[barrel_index] is :sunk(bay) and spot.y == game.bays[bay].floor {
     picture.stamp(spot.x, spot.y, wreck_sprite, letter => barrel_color(barrel, letter))
     return
   }

@@ -213,7 +213,7 @@ fn drawn_height(game: Game, motion: Motion) -> Int {
 // in it to show as stone, and all of the keeper to be seen.
 fn check_frame(game: Game, motion: Motion, focus: Int, stuck: Size?) {
   var picture = paint(game, motion, focus, 80, 40)
-  if stuck is some(number) { point_out(edit picture, motion.barrels[number]) }
+  if stuck is some(barrel_index) { point_out(edit picture, motion.barrels[barrel_index]) }
   glyphs = glyphs_of(picture)
 
   var covered = List<Spot>()
@@ -236,7 +236,7 @@ fn check_frame(game: Game, motion: Motion, focus: Int, stuck: Size?) {
 }
 
 fn App.check(self) {
-  stuck = if @refusal() is some(:stuck(number, _)) { number } else { none }
+  stuck = if @refusal() is some(:stuck(barrel_index, _)) { barrel_index } else { none }
   check_frame(@game, @motion, @focus, stuck)
 }
 

@@ -47,8 +47,8 @@ fn show_crypt(app: App, has_colors: Bool) {
   header(app)
   ui.canvas((edit frame) => {
     var picture = scene.paint(app.game, app.motion, app.focus, frame.columns, frame.rows * 2)
-    if app.refusal() is some(:stuck(number, _)) and app.motion.frame / 5 % 2 == 0 {
-      scene.point_out(edit picture, app.motion.barrels[number])
+    if app.refusal() is some(:stuck(barrel_index, _)) and app.motion.frame / 5 % 2 == 0 {
+      scene.point_out(edit picture, app.motion.barrels[barrel_index])
     }
 
     picture.show(edit frame, has_colors)

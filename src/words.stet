@@ -25,8 +25,8 @@ pub fn hands(count: Int) -> Text { count.with_noun("hand", "hands") }
 
 // The gauge has a block for each hand of the barrel that its weight puts under water.
 pub fn underfoot(game: Game) -> Text {
-  number = game.barrel_in(game.keeper) else return "You're standing on stone."
-  barrel = game.barrels[number]
+  barrel_index = game.barrel_in(game.keeper) else return "You're standing on stone."
+  barrel = game.barrels[barrel_index]
   draft = barrel.draft(is_ridden: false)
   gauge = "█".repeat(draft) + "·".repeat(barrel_height - draft)
   stopper = match barrel.stopper {
@@ -40,7 +40,7 @@ pub fn underfoot(game: Game) -> Text {
 }
 
 pub fn is_his_barrel_unplugged(game: Game) -> Bool {
-  game.barrel_in(game.keeper) is some(number) and game.barrels[number].is_unplugged()
+  game.barrel_in(game.keeper) is some(barrel_index) and game.barrels[barrel_index].is_unplugged()
 }
 
 // U's answer, for as long as it shows. `game` is the moment that was gone back to.
@@ -76,9 +76,9 @@ pub fn explanation(game: Game, refusal: Refusal) -> Text {
     :no_footing => "There's nothing to land on, and you can't swim."
     :no_headroom => "There's no room for you under that arch."
     :out_of_reach(lack) => "That's {hands(lack)} too high to hop to."
-    :stuck(number, snag) => {
-      cargo = game.barrels[number].cargo.name
-      is_his = game.barrel_in(game.keeper) == number
+    :stuck(barrel_index, snag) => {
+      cargo = game.barrels[barrel_index].cargo.name
+      is_his = game.barrel_in(game.keeper) == barrel_index
       "{if is_his { "Your barrel" } else { "The {cargo} barrel ahead" }} {snag_text(snag)}."
     }
   }

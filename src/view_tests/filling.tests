@@ -14,7 +14,7 @@ test "S lets in one hand, and the stopper goes back by itself" {
   }
 }
 
-test "a second S raises the number by one" {
+test "a second S raises the goal by one" {
   var player = after_keys(1, ["s", "s"])
   expect player.screen().gauge_row.ends_with("1 hand. Filling to 3 hands.")
   expect player.screen_at(13).gauge_row.ends_with("2 hands. Filling to 3 hands.")
@@ -22,7 +22,7 @@ test "a second S raises the number by one" {
   expect player.screen_at(21).gauge_row.ends_with("3 hands. Plugged.")
 }
 
-test "each barrel has its own number, and plugs itself wherever he is" {
+test "each barrel has its own goal, and plugs itself wherever he is" {
   var player = after_keys(1, ["s", right, "s", left])
   expect player.screen_at(20).gauge_row.ends_with("2 hands. Plugged.")
     and player.app.game.keeper == 0
@@ -39,7 +39,7 @@ test "S works on a barrel that's already open" {
   expect player.screen_at(21).gauge_row.ends_with("4 hands. Plugged.")
 }
 
-test "plugging a barrel that's set to fill forgets its number" {
+test "plugging a barrel that's set to fill forgets its goal" {
   var player = after_keys(0, ["s", down])
   expect player.screen().gauge_row.ends_with("2 hands. Plugged.")
   expect player.play([down]).contains("2 hands. STOPPER OUT! Sinks at 7.")
@@ -48,7 +48,7 @@ test "plugging a barrel that's set to fill forgets its number" {
   expect player.app.game.places[0] == :sunk(0)
 }
 
-test "an S that would sink the barrel is refused, and it fills to the number that it had" {
+test "an S that would sink the barrel is refused, and it fills to the goal that it had" {
   var player = after_keys(2, [right, "s", "s", ""])
   was = player.app.game
   expect player.press("s").message_row == "Another hand would sink this barrel."
@@ -90,7 +90,7 @@ test "S does nothing before an attempt, in a pause, in the menu or after the end
   expect player.press("s") == screen and player.app == was
 }
 
-test "a hurry or a wait doesn't carry a barrel past its number" {
+test "a hurry or a wait doesn't carry a barrel past its goal" {
   var player = after_keys(0, [right, up, left, "d", "d", "d", "s"])
   if each(false, true) {
     expect player.press("d").contains("W waits")

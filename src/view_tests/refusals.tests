@@ -12,7 +12,10 @@ import ./player { Player, after_keys, down, left, refused_at_the_arch, refused_a
 // in color, since in plain characters a rim looks just like the edge of its barrel.
 fn Player.shows_a_rim_on(edit self, barrel: Size?) -> Bool {
   var picture = scene.paint(@app.game, @app.motion, @app.focus, 80, 40)
-  if barrel is some(number) { scene.point_out(edit picture, @app.motion.barrels[number]) }
+  if barrel is some(barrel_index) {
+    scene.point_out(edit picture, @app.motion.barrels[barrel_index])
+  }
+
   var expected = Frame((80, 20))
   picture.show(edit expected, has_colors: true)
 
@@ -83,13 +86,15 @@ test "a refusal is worded with its own number, whatever that is and whoever's ba
   for count in 1..=40 {
     amount = if count == 1 { "1 hand" } else { "{count} hands" }
     expect explanation(game, :out_of_reach(count)) == "That's {amount} too high to hop to."
-    for number, whose in ["Your barrel", "The empty barrel ahead", "The ale barrel ahead"] {
+    for barrel_index, whose in ["Your barrel", "The empty barrel ahead", "The ale barrel ahead"] {
       cases: List<(Snag, Text)> = [
         (:too_shallow(count), "{whose} needs the water {amount} deeper."),
         (:too_tall(count), "{whose} rides {amount} too high for the arch."),
         (:below_landing(count), "{whose} floats {amount} too low for the stairs."),
       ]
-      for (snag, words) in cases { expect explanation(game, :stuck(number, snag)) == words }
+      for (snag, words) in cases {
+        expect explanation(game, :stuck(barrel_index, snag)) == words
+      }
     }
   }
 }

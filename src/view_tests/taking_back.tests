@@ -40,7 +40,7 @@ test "U takes back each kind of move and says which, and passes over those that 
   expect player.press("p").contains("Hop to the roped barrel")
 }
 
-test "U takes back each S that wasn't refused, and the plug that forgot a number" {
+test "U takes back each S that wasn't refused, and the plug that forgot a goal" {
   var player = after_keys(2, [right, "s", "s", "s", down])
   cases = [
     ("5 hands. Filling to 6 hands.", "plugging the stopper", 25),

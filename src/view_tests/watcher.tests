@@ -16,7 +16,7 @@ fn try_out(take game: Game, action: Action) -> Refusal? {
 // The barrel that the words of that move's refusal would be about.
 fn spoken_of(game: Game, action: Action) -> Size? {
   refusal = try try_out(game, action)
-  if refusal is :stuck(number, _) { return number }
+  if refusal is :stuck(barrel_index, _) { return barrel_index }
   is_his = explanation(game, refusal).lower_ascii().contains("this barrel")
   if is_his { game.barrel_in(game.keeper) } else { none }
 }
@@ -73,7 +73,9 @@ fn Watcher.next_frame(edit self, edit app: App) {
   @frames_left -= 1
   @idle_frames -= 1
   for named in [@first_barrel, barrel] {
-    if named is some(number) and app.game.places[number] is :sunk(_) { @frames_left = 0 }
+    if named is some(barrel_index) and app.game.places[barrel_index] is :sunk(_) {
+      @frames_left = 0
+    }
   }
 }
 
