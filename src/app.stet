@@ -348,6 +348,9 @@ pub fn App.begin_wait(edit self) {
   match forecast_for(@game, action) {
     :safe(0) => @act(action)
     :safe(ticks) => {
+      // The move is refused now, and not because it's over. Saying so spares the prover a long
+      // search.
+      prove after_ticks(@game, 0).ending is none
       @feedback = Feedback {}
       @mode = :waiting(Wait { move: @move_from_here(action), ticks })
     }
@@ -409,6 +412,8 @@ fn App.go_back(edit self, game: Game, motion: Motion, taken_back: TakenBack) {
 // A wait ticks in the same frames as play does, so it ends in step with one that was made by hand.
 // It's never slower than a hurry.
 fn App.ticks_due(self) -> Int {
+  claim if @mode is :waiting(wait) { 0 <= result <= wait.ticks_left(@game) }
+
   match @mode {
     :menu | :paused => 0
     :playing => @motion.frame % 2
@@ -453,6 +458,8 @@ pub fn App.next_frame(edit self) {
   @focus += (@motion.keeper.x + lookahead - @focus) / 4
   @feedback.expire(@motion.frame, @game, last_named)
   if @mode is :waiting(wait) and wait.ticks_left(@game) == 0 {
-    @make_and_score(wait.move) catch _ {}  // It's never refused, as `has_seen_out` claims above.
+    // The forecast has come true, so this move is never refused.
+    prove @game.allows(wait.move.action)
+    @make_and_score(wait.move) catch _ {}
   }
 }

@@ -21,7 +21,7 @@ pub table Cargo | draft: Int {
 // Where a barrel lies: the stone below it and above it, and the water's level.
 pub data Berth { floor: Height, roof: Height, level: Size }
 
-// A barrel that's `filling_to` a number of hands is open, and plugs itself when it draws that many.
+// A barrel that's `filling_to` a goal is unplugged, and plugs itself when it draws that many hands.
 pub type Stopper = plugged | out | filling_to(Int)
 
 // `rope` is the length of the rope that ties it to the floor.
