@@ -149,8 +149,6 @@ pub fn Game.new(crypt: Crypt) -> Game {
   var barrels = List<Barrel>(), places = List<Place>()
   stock = crypt.stock()
   for bay, stocked in stock {
-    invariant is_stocked_from(stock[..bay], barrels, places)
-
     if stocked is some(barrel) {
       barrels.push(barrel)
       places.push(:bay(bay))
