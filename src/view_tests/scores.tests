@@ -1,4 +1,5 @@
 // How an attempt ends, and its score and its star.
+import ../app { App }
 import ../crypts { stages }
 import ../keys { action_keys }
 import ../walkthroughs { follow, walkthroughs }
@@ -158,4 +159,16 @@ test "the whole game can be won from the keyboard, at two keys a second" {
 
   expect player.screen().contains("Barrels brought out: 22 of 22")
   expect player.app.best == [3, 3, 3, 6, 7] and player.screen().starred().size == 5
+}
+
+test "README.md's example wins The Buttery's star, at two keys a second or at one" {
+  gap = each(10, 20)
+  var player = Player.facing(App())
+  for key in "\r \r {right} {up} {left} d d d d w d w d d w d d".split(' ') {
+    player.wait(gap)
+    if key == "w" { _ = player.wait_for_the_way() } else { _ = player.press(key) }
+  }
+
+  expect player.screen().gauge_row == "You climb into the lamplight, dripping."
+  expect player.screen().message_row == "Score: 3 barrels. Par is 3. You earn a star! ★"
 }
