@@ -1,5 +1,5 @@
 import random
-import extra/tui { Frame }
+import extra/tui { Color, Frame }
 import ./app { App }
 import ./crypt { Crypt, Doorway, Room }
 import ./crypts { stages }
@@ -238,6 +238,7 @@ fn check_frame(game: Game, motion: Motion, focus: Int, stuck: Size?) {
 fn App.check(self) {
   stuck = if @refusal() is some(:stuck(barrel_index, _)) { barrel_index } else { none }
   check_frame(@game, @motion, @focus, stuck)
+  check_holes_and_sprays(@game, @motion)
 }
 
 test "he stays crouched, and out of the stone, until he's clear of The Well's arch" {
@@ -411,5 +412,93 @@ test "an arch hides the spray of an open barrel that's under it" {
   for _ in 0..8 {
     motion.advance(game)
     check_frame(game, motion, 0, stuck: none)
+  }
+}
+
+// The colors of a picture from floor to roof, by height and then by column.
+fn colors_of(picture: Picture) -> List<List<Color>> {
+  var frame = Frame((picture.width, 20)), colors = List<List<Color>>()
+  picture.show(edit frame, has_colors: true)
+  for row in reverse frame.runs() {
+    styles = row.flat_map(run => List.filled(run.text.char_count(), run.style))
+    colors.push(styles.map(style => style.background))
+    colors.push(styles.map(style => style.color))
+  }
+
+  colors
+}
+
+// Whether a pixel is behind the stone or the keeper, or may be part of another barrel, its rope or
+// its spray. Barrels only overlap while one is on the move or has sunk.
+fn may_be_hidden(game: Game, motion: Motion, barrel_index: Size, pixel: Spot) -> Bool {
+  if is_stone(game, pixel.x, pixel.y) or keeper_pixels(game, motion).has(pixel) { return true }
+  for other, spot in motion.barrels {
+    is_over_it = spot.x <= pixel.x < spot.x + 6 and pixel.y < spot.y + 11
+    if other != barrel_index and is_over_it { return true }
+  }
+
+  false
+}
+
+// Expects each barrel that hasn't sunk or gone out to have its hole and spray exactly if its
+// stopper is out. The hole is a gap at the right of its top. The spray is one drop, which climbs
+// through the four pixels above its right edge.
+fn check_holes_and_sprays(game: Game, motion: Motion) {
+  high_water = game.flood.chambers.map(chamber => chamber.level()).max() else panic("no chamber")
+  for barrel_index, spot in motion.barrels {
+    if game.places[barrel_index] is not :bay(_) { continue }
+    is_open = game.barrels[barrel_index].stopper is :out | :filling_to(_)
+    picture = paint(game, motion, spot.x + 5, 2, 40)
+    (glyphs, colors) = (glyphs_of(picture), colors_of(picture))
+
+    // Water tints what it covers, so there it's just the shapes that are compared.
+    hole = Spot { x: spot.x + 4, y: spot.y + 6 }
+    if not may_be_hidden(game, motion, barrel_index, hole) {
+      expect shows_a_figure(glyphs[(39 - hole.y) / 2][0], hole.y) != is_open
+      if hole.y > high_water {
+        expect (colors[hole.y][0] == :rgb(0x17, 0x13, 0x0f)) == is_open
+      }
+    }
+
+    for rise in 0..4 {
+      y = spot.y + 7 + rise
+      if may_be_hidden(game, motion, barrel_index, Spot { x: spot.x + 5, y }) { continue }
+      has_the_drop = is_open and rise == motion.frame / 2 % 4
+      if y > high_water {
+        expect (colors[y][1] == :rgb(0xa8, 0xdc, 0xf0)) == has_the_drop
+      }
+
+      // The red mark is behind the spray, and is a figure too.
+      if has_the_drop or y != game.mark - 1 {
+        expect shows_a_figure(glyphs[(39 - y) / 2][1], y) == has_the_drop
+      }
+    }
+  }
+}
+
+test "in any crypt, a barrel has its hole and spray exactly while its stopper is out" (seed: u32) {
+  set_time_limit(120s)
+  actions = [
+    Action.fill,
+    :stopper,
+    :hop(:right),
+    :paddle(:right),
+    :hop(:left),
+    :paddle(:left),
+    :cut_rope,
+  ]
+  var rng = random.new(seed)
+  crypt = if rng.below(2) == 0 { any_crypt(edit rng) } else { stages[rng.below(stages.size)].crypt }
+  var game = Game(crypt), motion = Motion(game)
+  for _ in 0..24 {
+    game.act(actions[min(rng.below(7), rng.below(7))]) catch _ {}
+    check_holes_and_sprays(game, motion)
+
+    // This goes on after the attempt is over, as the picture does.
+    for _ in 0..rng.below(8) {
+      game.tick()
+      motion.advance(game)
+      check_holes_and_sprays(game, motion)
+    }
   }
 }

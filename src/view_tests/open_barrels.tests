@@ -1,5 +1,5 @@
 // The hole and the spray that show a barrel to be open. These are all in The Buttery, where he
-// starts on the cider barrel.
+// starts on the cider barrel. scene.tests checks the same rule in any crypt.
 import extra/tui { Color }
 import ../scene { left_edge }
 import ./player { Player, after_keys, down, right }
