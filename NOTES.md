@@ -17,6 +17,7 @@ None.
 11. The gauge shows what my barrel really draws, right up to when it sinks.
 12. Taking back gives me exactly a moment that this attempt really had, and the same keys from there give the same game. It's the only way that time runs backward.
 13. I never lose a best score or a star, and never get a star with U's help.
+14. Until it sinks or goes out, a barrel is drawn with its hole and spray exactly while its stopper is out, whether ↓ or S pulled it. Stone, or something drawn in front, may hide them.
 
 ## Other rules
 These are the ones that neither SPEC.md nor README.md gives.
@@ -61,6 +62,7 @@ These are the ones that neither SPEC.md nor README.md gives.
 - The keys for moves, such as S, work only in play. The Low Arch's briefing tells of S.
 - Each screen's help names the keys that work there, but play's leaves R and Q to the pause, and none names Esc. A forecast shares the help's row, which then has shorter words and one space between keys.
 - Every screen fits 80 by 24, with a picture of the same height.
+- An open barrel's hole is one pixel at the right of its top, so in plain characters that top is three pixels wide and not four. Its spray is one drop that keeps rising above it.
 - A barrel that a refusal says is stuck has a red rim, which blinks on and off for a quarter of a second each. In plain characters, the rim looks just like the barrel.
 - The header's "Red mark" is in bold red from 2 hands to go. The door at the head of the stairs is lit until the water gets to the mark, and is then drawn shut.
 - The keeper and the barrels are steered around the stone, which hides a barrel's spray.

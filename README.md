@@ -140,6 +140,8 @@ What the menu shows, and that it starts the crypt that it names, are only tested
 
 The rest is only tested. That includes that the stone is painted first and in the right places, that each figure gets to its spot, that the stone never hides the keeper, and that he stays crouched until he's clear of an arch. It also includes which terminals get color, and the gauges of his barrel, his breath and the red mark.
 
+Until it sinks or goes out, a barrel is drawn with a hole in its top and a spray above it exactly while its stopper is out, whether ↓ or S pulled it. Stone, or something drawn in front, may hide them. That's only tested too, in color and in plain characters.
+
 ### What's checked as the game runs
 - Indexes and arithmetic are checked wherever the compiler can't show them to be safe.
 - A crypt's plan has to make sense. Each chamber has room for a barrel with the keeper on it, every barrel can float, no sill is below a floor beside it, and he starts where he can crouch.
